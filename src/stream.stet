@@ -1,0 +1,41 @@
+// A run's own random numbers. The generator is xoshiro128++, which needs only 32-bit additions,
+// shifts and rotations, so a vector can advance one stream in each lane.
+import random
+
+pub data Stream { a: u32, b: u32, c: u32, d: u32 }
+
+// Returns the stream for one of a seed's runs.
+pub fn Stream.new(seed: u64, run: Int) -> Stream {
+  var source = random.stream(seed, run)
+  first = source.next()
+  second = source.next()
+  Stream {
+    a: u32.wrap(first),
+    b: u32.wrap(first >> 32),
+    c: u32.wrap(second),
+    d: u32.wrap(second >> 32),
+  }
+}
+
+// Returns a number that's strictly between 0 and 1.
+pub inline fn Stream.fraction(edit self) -> F32 { to_fraction(@next()) }
+
+inline fn Stream.next(edit self) -> u32 {
+  bits = (@a +% @d).rotate_left(7) +% @a
+  shifted = @b <<% 9
+  @c ^= @a
+  @d ^= @b
+  @b ^= @c
+  @a ^= @d
+  @c ^= shifted
+  @d = @d.rotate_left(11)
+  bits
+}
+
+// Returns the middle of one of 2^23 equal steps. It's never 0, whose logarithm is infinite, nor 1,
+// which would be a wait of no time.
+inline fn to_fraction(bits: u32) -> F32 {
+  claim 0.0 < result < 1.0
+
+  (F32(i32(bits >> 9)) + 0.5) * (1.0 / 8_388_608.0)
+}
