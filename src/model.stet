@@ -1,0 +1,89 @@
+// The rates of births, deaths and moves. The plain and the vector simulation both take their
+// arithmetic from here, so that they round alike.
+import ./reserve { Capacity, Newts, Pond }
+
+// The ends of these two ranges are far beyond any newt, and keep every F32 sum of rates finite.
+pub type Rate = F64 where 0.0 <= it <= 1e6, "must be from 0 to a million"
+pub type Distance = F64 where 1.0 <= it <= 1e9, "must be from 1 to a billion"
+
+pub type Years = F64 where it > 0.0 and it.is_finite(), "must be more than 0"
+
+// Rates are for one newt in one year.
+pub data Species {
+  birth: Rate,  // in an empty pond
+  death: Rate,
+  migration: Rate,  // to a pond that's right next door
+  range: Distance,  // the meters at which migration is halved
+}
+
+// A pond as the simulation sees it.
+pub data Patch {
+  capacity: Capacity,
+  newts: Newts,  // at the start
+  place: Place,
+  fertility: F32,  // a newt's birth rate for each free place in the pond
+  leaving: F32,    // a newt's rate of setting out, for all other ponds together
+} where newts <= capacity
+
+// A position, in units of the species' range.
+pub data Place { x: F32, y: F32 }
+
+// All that the runs of one option have in common.
+pub data Model { patches: List<Patch>, death: F32, migration: F32, years: Years }
+
+// How one run ended.
+pub data Outcome {
+  newts: List<Int>,  // in each pond
+  events: Int,
+  last_event: F64,  // in years from the start
+}
+
+pub fn Outcome.has_survived(self) -> Bool { @newts.any(count => count > 0) }
+
+pub fn Model.new(ponds: [Pond], species: Species, years: Years) -> Model {
+  // Map references are large, so they're measured from the first pond before they lose digits.
+  places = ponds.map(pond => Place {
+    x: F32((pond.x - ponds[0].x) / species.range),
+    y: F32((pond.y - ponds[0].y) / species.range),
+  })
+
+  var model = Model {
+    patches: [],
+    death: F32(species.death),
+    migration: F32(species.migration),
+    years,
+  }
+
+  for from, pond in ponds {
+    var leaving = F32(0)
+    for to, place in places {
+      if to != from { leaving += model.move_rate(places[from], place) }
+    }
+
+    model.patches.push(Patch {
+      capacity: pond.capacity,
+      newts: pond.newts,
+      place: places[from],
+      fertility: F32(species.birth / F64(pond.capacity)),
+      leaving,
+    })
+  }
+
+  model
+}
+
+// One newt's birth rate. Crowding lowers it in a straight line, to 0 in a full pond.
+pub inline fn Patch.birth_rate(self, newts: F32) -> F32 { @fertility * (F32(@capacity) - newts) }
+
+// One newt's rate of setting out from one pond for another.
+pub inline fn Model.move_rate(self, from: Place, to: Place) -> F32 {
+  east = to.x - from.x
+  north = to.y - from.y
+  distance_squared = east * east + north * north
+  @migration / (1.0 + distance_squared * distance_squared)
+}
+
+// The years until the next event. It's infinite if nothing can happen, as when no newts are left.
+pub inline fn waiting_time(total_rate: F32, fraction: F32) -> F64 {
+  F64(-fraction.ln() / total_rate)
+}

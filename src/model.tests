@@ -1,0 +1,37 @@
+const newt = Species { birth: 2.0, death: 0.5, migration: 0.34, range: 100.0 }
+
+fn pond_at(x: reserve.Coordinate, y: reserve.Coordinate) -> Pond {
+  Pond { name: "", x, y, capacity: 8, newts: 3 }
+}
+
+fn leaving_rates(ponds: [Pond]) -> List<Text> {
+  Model(ponds, newt, 1.0).patches.map(patch => patch.leaving.to_fixed(4))
+}
+
+test "births fall in a straight line as a pond fills" {
+  patch = Model([pond_at(0.0, 0.0)], newt, 1.0).patches[0]
+  expect [0, 2, 4, 8].map(newts => patch.birth_rate(F32(newts))) == [2.0, 1.5, 1.0, 0.0]
+}
+
+test "migration is halved at the range, and is a seventeenth at twice that" {
+  home = pond_at(0.0, 0.0)
+  expect leaving_rates([home]) == ["0.0000"]
+  expect leaving_rates([home, home]) == ["0.3400", "0.3400"]
+  expect leaving_rates([home, pond_at(-60.0, 80.0)]) == ["0.1700", "0.1700"]
+  expect leaving_rates([home, pond_at(100.0, 0.0), pond_at(200.0, 0.0)])
+    == ["0.1900", "0.3400", "0.1900"]
+}
+
+test "large map references lose no accuracy" {
+  expect leaving_rates([pond_at(999_999_801.0, -9e8), pond_at(999_999_901.0, -9e8)])
+    == ["0.1700", "0.1700"]
+}
+
+test "the farthest ponds still have a rate, and a tiny one" {
+  corners = [pond_at(-1e9, -1e9), pond_at(1e9, 1e9)]
+  expect 5e-39 < Model(corners, Species { ..newt, range: 1.0 }, 1.0).patches[0].leaving < 6e-39
+}
+
+test "the wait is endless when nothing can happen" {
+  expect waiting_time(0.0, each(F32(6e-8), 0.5, 0.999_999_94)) == F64.infinity()
+}
