@@ -28,19 +28,28 @@ type Lanes {
 // The pond where each lane's next event happens, and what's known of it.
 data Sources { pond: Ints, birth: Floats, leaving: Floats, x: Floats, y: Floats }
 
-// Returns the outcomes of `count` of a seed's runs, starting with number `first`.
+// Returns the outcomes of `count` of a seed's runs, starting with number `first`. A lane whose run
+// has ended is given the next one, and stays masked out once there are no more.
 pub fn simulate(model: Model, seed: u64, first: Size, count: Size) -> List<Outcome> {
   tested claim same as plain.simulate
 
-  var lanes = Lanes(model), outcomes = List<Outcome>()
-  for done in 0..count by width {
-    used = min(width, count - done)
-    for k in 0..used { lanes.start(k, model, Stream(seed, first + done + k)) }
-    lanes.advance(model)
-    for k in 0..used { outcomes.push(lanes.outcome(k)) }
-  }
+  var lanes = Lanes(model), started: Size = 0
+  var outcomes = List.filled(count, Outcome { newts: [], events: 0, last_event: 0.0 })
+  var occupants: [Size?; width] = [none; width]  // which outcome each lane is working on
+  loop {
+    for k, edit occupant in occupants {
+      if lanes.running[k] != 0 { continue }
+      if occupant.take() is some(finished) { outcomes[finished] = lanes.outcome(k) }
+      if started < count {
+        lanes.start(k, model, Stream(seed, first + started))
+        occupant = started
+        started += 1
+      }
+    }
 
-  outcomes
+    if occupants.all(occupant => occupant is none) { return outcomes }
+    lanes.advance(model)
+  }
 }
 
 fn Lanes.new(model: Model) -> Lanes {
@@ -65,21 +74,21 @@ fn Lanes.outcome(self, k: Int) -> Outcome {
   Outcome { newts: @newts.map(row => Int(row[k])), events: @events[k], last_event: @clock[k] }
 }
 
+// Takes an event in every running lane, again and again, until one of the runs ends.
 simd fn Lanes.advance(edit self, model: Model) {
   var starts = List.filled(model.patches.size, [F32(0); width])
   loop {
     total = add_up_rates(model, @newts, edit starts)
     waits = @streams.fractions()
-    var any_running = i32(0)
+    var any_ended = i32(0)
     for k in 0..width {
       next_time = @clock[k] + waiting_time(total[k], waits[k])
-      @running[k] = if next_time > model.years { 0 } else { @running[k] }
+      ended = if next_time > model.years { @running[k] } else { 0 }
+      @running[k] ^= ended
       @clock[k] = if @running[k] != 0 { next_time } else { @clock[k] }
       @events[k] +%= Int(@running[k])
-      any_running |= @running[k]
+      any_ended |= ended
     }
-
-    if any_running == 0 { return }
 
     sources = choose_sources(model, @newts, starts, times(@streams.fractions(), total))
     choices = @streams.fractions()
@@ -95,6 +104,7 @@ simd fn Lanes.advance(edit self, model: Model) {
     }
 
     transfer(model.patches, edit @newts, from, to)
+    if any_ended != 0 { return }
   }
 }
 
