@@ -6,12 +6,14 @@ import ./model { Model, Outcome, Patch, Place, waiting_time }
 import ./plain
 import ./stream { Stream }
 
-const width = 16
+// Two AVX-512 vectors, or four of AVX2's. Each stage of an event waits for the one before it, so a
+// single vector would leave the processor idle.
+const width = 32
 
 type Floats = [F32; width]
 type Ints = [i32; width]
 
-// Stands for no pond: where a newborn comes from, and where a dead newt goes.
+// Stands in for the number of a pond.
 const nowhere = -1
 
 // One Stream in each lane.
@@ -27,6 +29,10 @@ type Lanes {
 
 // The pond where each lane's next event happens, and what's known of it.
 data Sources { pond: Ints, birth: Floats, leaving: Floats, x: Floats, y: Floats }
+
+// Every event takes a newt from one pond to another. A newborn comes from nowhere, a dead newt goes
+// nowhere, and a lane that's masked out has nowhere for both.
+data Events { from: Ints, to: Ints }
 
 // Returns the outcomes of `count` of a seed's runs, starting with number `first`. A lane whose run
 // has ended is given the next one, and stays masked out once there are no more.
@@ -78,36 +84,21 @@ fn Lanes.outcome(self, k: Int) -> Outcome {
 simd fn Lanes.advance(edit self, model: Model) {
   var starts = List.filled(model.patches.size, [F32(0); width])
   loop {
-    total = add_up_rates(model, @newts, edit starts)
-    waits = @streams.fractions()
-    var any_ended = i32(0)
-    for k in 0..width {
-      next_time = @clock[k] + waiting_time(total[k], waits[k])
-      ended = if next_time > model.years { @running[k] } else { 0 }
-      @running[k] ^= ended
-      @clock[k] = if @running[k] != 0 { next_time } else { @clock[k] }
-      @events[k] +%= Int(@running[k])
-      any_ended |= ended
-    }
-
-    sources = choose_sources(model, @newts, starts, times(@streams.fractions(), total))
+    total_rates = add_up_rates(model, @newts, edit starts)
+    has_one_ended = @wait(total_rates, model.years)
+    sources = choose_sources(model, @newts, starts, times(@streams.fractions(), total_rates))
     choices = @streams.fractions()
     destinations = choose_destinations(model, sources, times(@streams.fractions(), sources.leaving))
-    var from = [i32(0); width], to = [i32(0); width]
-    for k in 0..width {
-      staying = sources.birth[k] + model.death
-      choice = choices[k] * (staying + sources.leaving[k])
-      is_birth = choice < sources.birth[k]
-      from[k] = if is_birth | (@running[k] == 0) { nowhere } else { sources.pond[k] }
-      other = if choice < staying { i32(nowhere) } else { destinations[k] }
-      to[k] = if @running[k] == 0 { nowhere } else if is_birth { sources.pond[k] } else { other }
-    }
-
-    transfer(model.patches, edit @newts, from, to)
-    if any_ended != 0 { return }
+    apply(
+      model.patches,
+      edit @newts,
+      choose_events(model, sources, choices, destinations, @running),
+    )
+    if has_one_ended { return }
   }
 }
 
+// Lays the ponds' rates end to end, notes where each starts, and returns their total.
 inline fn add_up_rates(model: Model, newts: [Ints], edit starts: [Floats]) -> Floats {
   var total = [F32(0); width]
   for pond, patch in model.patches {
@@ -122,24 +113,38 @@ inline fn add_up_rates(model: Model, newts: [Ints], edit starts: [Floats]) -> Fl
   total
 }
 
+// Moves each clock on to its next event, or masks the lane out if that would come too late. Returns
+// true if it masked any out.
+inline fn Lanes.wait(edit self, total_rates: Floats, years: F64) -> Bool {
+  fractions = @streams.fractions()
+  var any_ended = i32(0)
+  for k in 0..width {
+    next_time = @clock[k] + waiting_time(total_rates[k], fractions[k])
+    ended = if next_time > years { @running[k] } else { 0 }
+    any_ended |= ended
+    @running[k] ^= ended
+    @clock[k] = if @running[k] != 0 { next_time } else { @clock[k] }
+    @events[k] +%= Int(@running[k])  // To wrap would take centuries.
+  }
+
+  any_ended != 0
+}
+
+// Chooses the last pond with newts that starts at or before the target. Its details are picked up
+// on the way, since looking them up afterward would take a load for each lane.
 inline fn choose_sources(
   model: Model,
   newts: [Ints],
   starts: [Floats],
   targets: Floats,
 ) -> Sources {
-  var ponds = [i32(nowhere); width]
-  var birth = [F32(0); width]
-  var leaving = [F32(0); width]
-  var x = [F32(0); width]
-  var y = [F32(0); width]
+  var chosen = [i32(nowhere); width], birth = [F32(0); width], leaving = [F32(0); width]
+  var x = [F32(0); width], y = [F32(0); width]
   for pond, patch in model.patches {
-    row = newts[pond]
-    start = starts[pond]
-    number = i32(pond)
+    (number, row, start) = (i32(pond), newts[pond], starts[pond])
     for k in 0..width {
       is_chosen = (row[k] > 0) & (start[k] <= targets[k])
-      ponds[k] = if is_chosen { number } else { ponds[k] }
+      chosen[k] = if is_chosen { number } else { chosen[k] }
       birth[k] = if is_chosen { patch.birth_rate(F32(row[k])) } else { birth[k] }
       leaving[k] = if is_chosen { patch.leaving } else { leaving[k] }
       x[k] = if is_chosen { patch.place.x } else { x[k] }
@@ -147,9 +152,11 @@ inline fn choose_sources(
     }
   }
 
-  Sources { pond: ponds, birth, leaving, x, y }
+  Sources { pond: chosen, birth, leaving, x, y }
 }
 
+// Chooses where each lane's newt would go. The rates are worked out afresh, since a table of them
+// would take a load for each lane too.
 inline fn choose_destinations(model: Model, sources: Sources, targets: Floats) -> Ints {
   var chosen = sources.pond, start = [F32(0); width]
   for pond, patch in model.patches {
@@ -165,23 +172,44 @@ inline fn choose_destinations(model: Model, sources: Sources, targets: Floats) -
   chosen
 }
 
-inline fn transfer(patches: [Patch], edit newts: [Ints], from: Ints, to: Ints) {
+// Chooses among a birth, a death and a move, by their shares of a newt's rate.
+inline fn choose_events(
+  model: Model,
+  sources: Sources,
+  choices: Floats,
+  destinations: Ints,
+  running: Ints,
+) -> Events {
+  var from = [i32(0); width], to = [i32(0); width]
+  for k in 0..width {
+    staying = sources.birth[k] + model.death
+    choice = choices[k] * (staying + sources.leaving[k])
+    is_birth = choice < sources.birth[k]
+    is_masked = running[k] == 0
+    onward = if choice < staying { i32(nowhere) } else { destinations[k] }
+    from[k] = if is_masked | is_birth { nowhere } else { sources.pond[k] }
+    to[k] = if is_masked { nowhere } else if is_birth { sources.pond[k] } else { onward }
+  }
+
+  Events { from, to }
+}
+
+// Carries out each lane's event, unless it would put a newt in a full pond.
+inline fn apply(patches: [Patch], edit newts: [Ints], events: Events) {
   var amount = [i32(1); width]
   for pond, patch in patches {
-    number = i32(pond)
-    row = newts[pond]
-    capacity = i32(patch.capacity)
+    (number, row, capacity) = (i32(pond), newts[pond], i32(patch.capacity))
     for k in 0..width {
-      amount[k] = if (to[k] == number) & (row[k] >= capacity) { 0 } else { amount[k] }
+      amount[k] = if (events.to[k] == number) & (row[k] >= capacity) { 0 } else { amount[k] }
     }
   }
 
   for pond, edit row in newts {
     number = i32(pond)
     for k in 0..width {
-      row[k] = row[k]
-        +% (if to[k] == number { amount[k] } else { 0 })
-        -% (if from[k] == number { amount[k] } else { 0 })
+      arriving = if events.to[k] == number { amount[k] } else { 0 }
+      departing = if events.from[k] == number { amount[k] } else { 0 }
+      row[k] = row[k] +% arriving -% departing  // Counts stay far from the ends of an i32.
     }
   }
 }
