@@ -1,3 +1,4 @@
+import ./exact
 import ./reserve
 import ./samples { Sketch, newt, pond, trio }
 
@@ -34,4 +35,26 @@ test "the largest ponds are counted to the newt" {
   outcomes = simulate(model, 1, 0, width)
   expect outcomes == plain.simulate(model, 1, 0, width)
   expect outcomes.all(outcome => outcome.events > 20)
+}
+
+test "runs end in each state as often as the exact equations say" {
+  years = each(0.3, 2.5)
+  runs = 20_000
+  var seen = Map<exact.State, Int>()
+  for outcome in simulate(Model(trio(), newt, years), 11, 0, runs) { seen.increment(outcome.newts) }
+
+  // This is Pearson's test, with the states that are too rare for it taken together.
+  var chi_squared = 0.0, cells = 0, rare_expected = F64(runs), rare_seen = runs
+  for state, chance in exact.chances(trio(), newt, years) {
+    (expected, count) = (chance * F64(runs), seen.get(state) else 0)
+    if expected < 50.0 { continue }
+    chi_squared += (F64(count) - expected).powi(2) / expected
+    cells += 1
+    rare_expected -= expected
+    rare_seen -= count
+  }
+
+  chi_squared += (F64(rare_seen) - rare_expected).powi(2) / rare_expected
+  expect cells >= 20
+  expect chi_squared < F64(cells) + 4.0 * F64(2 * cells).sqrt()
 }

@@ -1,0 +1,74 @@
+// Works out a small reserve's future with no random numbers, by following the probability of every
+// state. It's written from README.md's words and shares no arithmetic with the simulations, so it
+// catches a mistake that the plain and the vector version both make.
+import ./model { Species }
+import ./reserve { Pond }
+
+// The newts in each pond.
+pub type State = List<Int>
+
+data Transition { next: State, rate: F64 }
+
+fn transitions(ponds: [Pond], species: Species, state: State) -> List<Transition> {
+  var all = List<Transition>()
+  for i, pond in ponds {
+    if state[i] == 0 { continue }
+    newts = F64(state[i])
+    all.push(Transition { next: changed(state, i, -1), rate: newts * species.death })
+    if state[i] < pond.capacity {
+      rate = newts * species.birth * (1.0 - newts / F64(pond.capacity))
+      all.push(Transition { next: changed(state, i, 1), rate })
+    }
+
+    for j, other in ponds {
+      if j == i or state[j] == other.capacity { continue }
+      distance = (pond.x - other.x).hypot(pond.y - other.y)
+      rate = newts * species.migration / (1.0 + (distance / species.range).powi(4))
+      all.push(Transition { next: changed(changed(state, i, -1), j, 1), rate })
+    }
+  }
+
+  all
+}
+
+fn changed(state: State, pond: Int, change: Int) -> State {
+  List.filled_by(state.size, i => if i == pond { state[i] + change } else { state[i] })
+}
+
+// Returns the probability of each state after some years. This is uniformization: a clock ticks at
+// random, faster than any state changes, and each tick takes a transition or does nothing.
+pub fn chances(ponds: [Pond], species: Species, years: F64) -> Map<State, F64> {
+  fastest_newt = species.birth + species.death + species.migration * F64(ponds.size)
+  tick_rate = F64(ponds.sum(pond => pond.capacity)) * fastest_newt
+  var after_ticks = Map.of_pairs([(ponds.map(pond => Int(pond.newts)), 1.0)])
+  var answer = Map<State, F64>(), ticks = 0, weight = (-tick_rate * years).exp(), covered = 0.0
+  while covered < 1.0 - 1e-9 {
+    var next = Map<State, F64>()
+    for state, chance in after_ticks {
+      answer.get_or_insert(state, 0.0) += weight * chance
+      next.get_or_insert(state, 0.0) += chance
+      for transition in transitions(ponds, species, state) {
+        flow = chance * transition.rate / tick_rate
+        next.get_or_insert(state, 0.0) -= flow
+        next.get_or_insert(transition.next, 0.0) += flow
+      }
+    }
+
+    after_ticks = next
+    covered += weight
+    ticks += 1
+    weight *= tick_rate * years / F64(ticks)
+  }
+
+  answer
+}
+
+pub fn survival(ponds: [Pond], species: Species, years: F64) -> F64 {
+  1.0 - (chances(ponds, species, years).get(List.filled(ponds.size, 0)) else 0.0)
+}
+
+test "a newt that can't breed survives by the textbook's formula" {
+  alone = Pond { name: "", x: 0.0, y: 0.0, capacity: 1, newts: 1 }
+  species = Species { birth: 1.0, death: 0.5, migration: 1.0, range: 1.0 }
+  expect survival([alone], species, 3.0).is_near((-1.5).exp(), 1e-8)
+}
