@@ -1,0 +1,38 @@
+import ./estimate { Confidence }
+import ./exact
+import ./plain
+import ./samples { newt, pond }
+
+const home = pond(0.0, 0.0, 4, 3)
+const near = Pond { ..pond(50.0, 0.0, 5, 0), name: "near" }
+const far = Pond { ..pond(900.0, 0.0, 5, 0), name: "far" }
+
+fn settings(runs: Runs) -> Settings { Settings { species: newt, years: 4.0, runs, seed: 3 } }
+
+test "each option's runs are counted once, however they fall into batches" {
+  runs = each(1, batch_size, batch_size + 1, 3 * batch_size - 1)
+  outcomes = plain.simulate(Model([home, near], newt, 4.0), 5, 0, runs)
+  expect try_option([home], [near], settings(runs), 5) == Finding {
+    sites: ["near"],
+    tally: Tally { survived: outcomes.count(outcome => outcome.newts.sum() > 0), runs },
+    events: outcomes.sum(outcome => outcome.events),
+  }
+}
+
+test "each option's interval holds its exact chance of survival" {
+  findings = run(Reserve { ponds: [home], sites: [near, far] }, settings(5000))
+  expect findings.map(finding => finding.sites) == [[], ["near"], ["far"]]
+  ponds: List<List<Pond>> = [[home], [home, near], [home, far]]
+  for i, finding in findings {
+    estimate = finding.tally.survival(Confidence.for_all(findings.size))
+    expect estimate.low < exact.survival(ponds[i], newt, 4.0) < estimate.high
+  }
+}
+
+test "identical sites get runs of their own, and so does another seed" {
+  twins = Reserve { ponds: [home], sites: [near, near] }
+  findings = run(twins, settings(200))
+  expect findings[1].events != findings[2].events
+  expect run(twins, settings(200)) == findings
+  expect run(twins, Settings { ..settings(200), seed: 4 }) != findings
+}
