@@ -1,0 +1,60 @@
+import random
+import ./estimate { Tally }
+
+type Survivors = Int where 0 <= it <= 1000
+
+// Ranks options that had 1,000 runs each, and are named by their positions.
+fn standings(survivors: [Int]) -> List<Standing> {
+  rank(List.filled_by(survivors.size, i => Finding {
+    sites: ["{i}"],
+    tally: Tally { survived: survivors[i], runs: 1000 },
+    events: 0,
+  }))
+}
+
+fn summary(survivors: [Int]) -> Text {
+  standings(survivors)
+    .map(s => "{s.sites[0]}:{s.ranks.seen}({s.ranks.best}-{s.ranks.worst})")
+    .join(" ")
+}
+
+test summary {
+  [100, 900, 500]       => "1:1(1-1) 2:2(2-2) 0:3(3-3)"
+  [100, 500, 510]       => "2:1(1-2) 1:2(1-2) 0:3(3-3)"
+  [500, 540, 580]       => "2:1(1-2) 1:2(1-3) 0:3(2-3)"
+  [510, 500]            => "0:1(1-2) 1:2(1-2)"
+  [0, 0, 0]             => "0:1(1-3) 1:1(1-3) 2:1(1-3)"
+  [10, 1000, 700, 1000] => "1:1(1-2) 3:1(1-2) 2:3(3-3) 0:4(4-4)"
+}
+
+test "gains are over digging nothing, wherever that ranks" {
+  gains = standings([500, 400, 750]).map(standing => standing.gain?.value.to_fixed(2) else "none")
+  expect gains == ["0.25", "none", "-0.10"]
+}
+
+test "more survivors rank higher, and a rank is within its range" (
+  baseline: Survivors,
+  first: Survivors,
+  rest: List<Survivors>,
+) {
+  ranked = standings([Int(baseline), first] + rest.map(n => Int(n)))
+  expect Set.of(ranked.map(standing => standing.sites)).size == rest.size + 2
+  for i, standing in ranked {
+    expect 1 <= standing.ranks.best <= standing.ranks.seen <= i + 1 <= standing.ranks.worst
+    expect standing.ranks.worst <= ranked.size
+    if i > 0 {
+      expect ranked[i - 1].survival.value >= standing.survival.value
+    }
+  }
+}
+
+test "among equal options, luck seldom rules one out of first place" {
+  var rng = random.new(1), ruled_out = 0
+  trials = 200
+  for _ in 0..trials {
+    survivors = List.filled_by(13, _ => rng.bytes(1000).count(byte => byte < 128))
+    ruled_out += standings(survivors).count(standing => standing.ranks.best > 1)
+  }
+
+  expect ruled_out < 13 * trials * 5 / 100
+}
