@@ -8,12 +8,13 @@ import ./estimate { Runs }
 import ./model { Distance, Rate, Species, Years }
 import ./report
 import ./reserve
-import ./study { Settings }
+import ./study { Budget, Settings }
 
 // Ranks new ponds by how much they help newts survive. RESERVE is a CSV file with the columns kind
 // (pond or site), name, x and y (in meters), capacity and newts.
 data Options {
   file: cli.File,
+  dig: Budget = 1,          // how many ponds there's money for
   runs: Runs = 1000,        // simulated futures for each option
   years: Years = 100.0,     // how long the newts have to last
   seed: u64 = 1,            // another seed gives other futures
@@ -37,6 +38,7 @@ fn Options.settings(self) -> Settings {
     years: @years,
     runs: @runs,
     seed: @seed,
+    budget: @dig,
   }
 }
 

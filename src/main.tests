@@ -39,6 +39,12 @@ test "each setting reaches the simulation" with scenarios {
   })
 }
 
+test "with money for two ponds, pairs are ranked too" with scenarios {
+  with_tool(() => {
+    expect run_command("pair.csv --runs 5 --dig 2").stdout.contains(" Far + Near, by the gate ")
+  })
+}
+
 test "a bad file is refused" with scenarios {
   with_tool(() => {
     expect run_command("bad.csv") == refusal(1, "newts: must be 0 to 16777216, on line 2")
@@ -48,6 +54,8 @@ test "a bad file is refused" with scenarios {
 
 test "a setting that's out of range is refused" with scenarios {
   (option, value) = each(
+    ("--dig", "0"),
+    ("--dig", "3"),
     ("--runs", "0"),
     ("--years", "0"),
     ("--years", "inf"),

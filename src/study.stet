@@ -10,7 +10,10 @@ import ./reserve { Pond, Reserve }
 const batch_size = 256
 const max_jobs_per_option = 500
 
-pub data Settings { species: Species, years: Years, runs: Runs, seed: u64 }
+// The most ponds that there's money for.
+pub type Budget = Int where 1 <= it <= 2
+
+pub data Settings { species: Species, years: Years, runs: Runs, seed: u64, budget: Budget = 1 }
 
 // What became of one option. No sites means digging nothing.
 pub data Finding { sites: List<Text>, tally: Tally, events: Int }
@@ -19,7 +22,7 @@ data Totals { survived: Int = 0, events: Int = 0 }
 
 // The first finding is for digging nothing.
 pub fn run(reserve: Reserve, settings: Settings) -> List<Finding> {
-  options = list_options(reserve.sites)
+  options = list_options(reserve.sites, settings.budget)
   parallel.filled_by(options.size, number => {
     // The intervals for differences take it that no two options share their random numbers.
     var seeds = random.stream(settings.seed, number)
@@ -27,9 +30,16 @@ pub fn run(reserve: Reserve, settings: Settings) -> List<Finding> {
   })
 }
 
-fn list_options(sites: [Pond]) -> List<List<Pond>> {
+// Pairs come last, so that a larger budget leaves the other options with the same random numbers.
+fn list_options(sites: [Pond], budget: Budget) -> List<List<Pond>> {
   var options: List<List<Pond>> = [[]]
   for site in sites { options.push([site]) }
+  if budget == 2 {
+    for at, site in sites {
+      for partner in sites[at + 1..] { options.push([site, partner]) }
+    }
+  }
+
   options
 }
 

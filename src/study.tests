@@ -36,3 +36,20 @@ test "identical sites get runs of their own, and so does another seed" {
   expect run(twins, settings(200)) == findings
   expect run(twins, Settings { ..settings(200), seed: 4 }) != findings
 }
+
+test "a budget of two adds each pair once, and changes no other finding" {
+  reserve = Reserve { ponds: [home], sites: [near, far, Pond { ..near, name: "twin" }] }
+  findings = run(reserve, Settings { ..settings(50), budget: 2 })
+  expect findings[..4] == run(reserve, settings(50))
+  expect findings[4..].map(finding => finding.sites.join("+"))
+    == ["near+far", "near+twin", "far+twin"]
+}
+
+test "a stepping stone and the pond beyond it are simulated together" {
+  stone = pond(90.0, 0.0, 2, 0)
+  beyond = pond(180.0, 0.0, 6, 0)
+  findings =
+    run(Reserve { ponds: [home], sites: [stone, beyond] }, Settings { ..settings(5000), budget: 2 })
+  estimate = findings[3].tally.survival(Confidence.for_all(findings.size))
+  expect estimate.low < exact.survival([home, stone, beyond], newt, 4.0) < estimate.high
+}
