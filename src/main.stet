@@ -22,6 +22,7 @@ data Options {
   death: Rate = 0.75,       // a newt's yearly death rate
   migration: Rate = 0.1,    // a newt's yearly rate of moving to a pond next door
   range: Distance = 300.0,  // the distance that halves migration
+  check: Bool,              // repeat each run without vectors, and stop if one differs
 }
 
 Options is cli.Cli {
@@ -39,6 +40,7 @@ fn Options.settings(self) -> Settings {
     runs: @runs,
     seed: @seed,
     budget: @dig,
+    is_checked: @check,
   }
 }
 

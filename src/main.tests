@@ -45,6 +45,12 @@ test "with money for two ponds, pairs are ranked too" with scenarios {
   })
 }
 
+test "checking the runs changes nothing in the report" with scenarios {
+  with_tool(() => {
+    expect run_command("pair.csv --runs 40 --check") == run_command("pair.csv --runs 40")
+  })
+}
+
 test "a bad file is refused" with scenarios {
   with_tool(() => {
     expect run_command("bad.csv") == refusal(1, "newts: must be 0 to 16777216, on line 2")

@@ -4,6 +4,7 @@ import random
 import ./estimate { Runs, Tally }
 import ./lanes
 import ./model { Model, Species, Years }
+import ./plain
 import ./reserve { Pond, Reserve }
 
 // A batch is one core's job. It fills the lanes eight times over, so they're seldom masked out.
@@ -13,7 +14,14 @@ const max_jobs_per_option = 500
 // The most ponds that there's money for.
 pub type Budget = Int where 1 <= it <= 2
 
-pub data Settings { species: Species, years: Years, runs: Runs, seed: u64, budget: Budget = 1 }
+pub data Settings {
+  species: Species,
+  years: Years,
+  runs: Runs,
+  seed: u64,
+  budget: Budget = 1,
+  is_checked: Bool = false,  // whether each run is repeated by the plain version
+}
 
 // What became of one option. No sites means digging nothing.
 pub data Finding { sites: List<Text>, tally: Tally, events: Int }
@@ -51,7 +59,13 @@ fn try_option(ponds: List<Pond>, dug: List<Pond>, settings: Settings, seed: u64)
     Totals {},
     (edit sum, batch) => {
       first = batch * batch_size
-      for outcome in lanes.simulate(model, seed, first, min(batch_size, settings.runs - first)) {
+      count = min(batch_size, settings.runs - first)
+      outcomes = lanes.simulate(model, seed, first, count)
+      if settings.is_checked and outcomes != plain.simulate(model, seed, first, count) {
+        panic("a run differs from the plain version's")
+      }
+
+      for outcome in outcomes {
         sum.survived += Int(outcome.has_survived())
         sum.events += outcome.events
       }

@@ -1,0 +1,21 @@
+#!/bin/sh
+# Has the built program compare each of its runs with the plain version's. The tests in src/ run
+# vector code a lane at a time, so only this tries the processor's own instructions.
+set -eu
+reserve="$(dirname "$0")/../examples/fenwick.csv"
+
+"$PROGRAM" "$reserve" --check > /dev/null
+
+# Lanes that end at once, rates that are 0 or subnormal, and ponds that are nearly always full.
+"$PROGRAM" "$reserve" --check --runs 70 --years 1e-9 > /dev/null
+"$PROGRAM" "$reserve" --check --runs 70 --birth 0 --death 0 --migration 0 > /dev/null
+"$PROGRAM" "$reserve" --check --runs 70 --birth 1e-44 --migration 1e-40 --range 1 > /dev/null
+"$PROGRAM" "$reserve" --check --runs 70 --birth 1e6 --migration 5 --range 1e9 --years 0.1 > /dev/null
+
+# More ponds than there are lanes, and the largest pond.
+awk 'BEGIN {
+  print "kind,name,x,y,capacity,newts"
+  for (i = 0; i < 300; i++) print "pond,p" i "," i % 17 * 90 "," i * 7 "," 1 + i % 5 "," i % 2
+  print "site,lake,0,0,16777216,"
+}' > many.csv
+"$PROGRAM" many.csv --check --runs 70 --years 2 > /dev/null
