@@ -2,6 +2,8 @@
 //
 // Each `for k in 0..width` is meant to become a few vector instructions, so an `if` in one chooses
 // between values and never skips work.
+part proofs/lanes
+
 import ./model { Model, Outcome, Patch, Place, waiting_time }
 import ./plain
 import ./stream { Stream }
@@ -43,7 +45,11 @@ pub fn simulate(model: Model, seed: u64, first: Size, count: Size) -> List<Outco
   var outcomes = List.filled(count, Outcome { newts: [], events: 0, last_event: 0.0 })
   var occupants: [Size?; width] = [none; width]  // which outcome each lane is working on
   loop {
+    invariant fits(model.patches, lanes.newts)
+
     for k, edit occupant in occupants {
+      invariant fits(model.patches, lanes.newts)
+
       if lanes.running[k] != 0 { continue }
       if occupant.take() is some(finished) { outcomes[finished] = lanes.outcome(k) }
       if started < count {
@@ -59,6 +65,8 @@ pub fn simulate(model: Model, seed: u64, first: Size, count: Size) -> List<Outco
 }
 
 fn Lanes.new(model: Model) -> Lanes {
+  claim fits(model.patches, result.newts)
+
   Lanes {
     newts: List.filled(model.patches.size, [i32(0); width]),
     streams: Streams { a: [0; width], b: [0; width], c: [0; width], d: [0; width] },
@@ -69,7 +77,15 @@ fn Lanes.new(model: Model) -> Lanes {
 }
 
 fn Lanes.start(edit self, k: Int, model: Model, stream: Stream) {
-  for pond, patch in model.patches { @newts[pond][k] = i32(patch.newts) }
+  proved require fits(model.patches, @newts)
+  claim fits(model.patches, @newts)
+
+  for pond, patch in model.patches {
+    invariant fits(model.patches, @newts)
+
+    @newts[pond][k] = i32(patch.newts)
+  }
+
   @streams.put(k, stream)
   @clock[k] = 0.0
   @events[k] = 0
@@ -82,8 +98,13 @@ fn Lanes.outcome(self, k: Int) -> Outcome {
 
 // Takes an event in every running lane, again and again, until one of the runs ends.
 simd fn Lanes.advance(edit self, model: Model) {
+  proved require fits(model.patches, @newts)
+  claim fits(model.patches, @newts)
+
   var starts = List.filled(model.patches.size, [F32(0); width])
   loop {
+    invariant fits(model.patches, @newts)
+
     total_rates = add_up_rates(model, @newts, edit starts)
     has_one_ended = @wait(total_rates, model.years)
     sources = choose_sources(model, @newts, starts, times(@streams.fractions(), total_rates))
@@ -138,11 +159,17 @@ inline fn choose_sources(
   starts: [Floats],
   targets: Floats,
 ) -> Sources {
+  claim has_newts_to_give(newts, result.pond)
+
   var chosen = [i32(nowhere); width], birth = [F32(0); width], leaving = [F32(0); width]
   var x = [F32(0); width], y = [F32(0); width]
   for pond, patch in model.patches {
+    invariant has_newts_to_give(newts, chosen)
+
     (number, row, start) = (i32(pond), newts[pond], starts[pond])
     for k in 0..width {
+      invariant has_newts_to_give(newts, chosen)
+
       is_chosen = (row[k] > 0) & (start[k] <= targets[k])
       chosen[k] = if is_chosen { number } else { chosen[k] }
       birth[k] = if is_chosen { patch.birth_rate(F32(row[k])) } else { birth[k] }
@@ -158,6 +185,11 @@ inline fn choose_sources(
 // Chooses where each lane's newt would go. The rates are worked out afresh, since a table of them
 // would take a load for each lane too.
 inline fn choose_destinations(model: Model, sources: Sources, targets: Floats) -> Ints {
+  // A newt that sets out always has a pond to go to, so a move is never taken for a death.
+  claim every k in 0..width {
+    result[k] == sources.pond[k] or 0 <= result[k] < model.patches.size
+  }
+
   var chosen = sources.pond, start = [F32(0); width]
   for pond, patch in model.patches {
     number = i32(pond)
@@ -180,6 +212,10 @@ inline fn choose_events(
   destinations: Ints,
   running: Ints,
 ) -> Events {
+  claim every k in 0..width {
+    result.from[k] == nowhere or result.from[k] == sources.pond[k]
+  }
+
   var from = [i32(0); width], to = [i32(0); width]
   for k in 0..width {
     staying = sources.birth[k] + model.death
@@ -196,8 +232,23 @@ inline fn choose_events(
 
 // Carries out each lane's event, unless it would put a newt in a full pond.
 inline fn apply(patches: [Patch], edit newts: [Ints], events: Events) {
+  proved require fits(patches, newts) and has_newts_to_give(newts, events.from)
+  claim fits(patches, newts)
+
+  // Migration never changes the total.
+  claim every k in 0..width {
+    if 0 <= events.from[k] < newts.size and 0 <= events.to[k] < newts.size {
+      lane_total(newts, k) == lane_total(old newts, k)
+    }
+  }
+
   var amount = [i32(1); width]
   for pond, patch in patches {
+    invariant every k in 0..width {
+      to = events.to[k]
+      amount[k] == if 0 <= to < pond and newts[to][k] >= patches[to].capacity { 0 } else { 1 }
+    }
+
     (number, row, capacity) = (i32(pond), newts[pond], i32(patch.capacity))
     for k in 0..width {
       amount[k] = if (events.to[k] == number) & (row[k] >= capacity) { 0 } else { amount[k] }
@@ -205,12 +256,29 @@ inline fn apply(patches: [Patch], edit newts: [Ints], events: Events) {
   }
 
   for pond, edit row in newts {
+    invariant every p in 0..newts.size {
+      every k in 0..width {
+        newts[p][k]
+          == (old newts)[p][k]
+            + if p < pond { change(p, events.from[k], events.to[k], amount[k]) } else { 0 }
+      }
+    }
+
     number = i32(pond)
     for k in 0..width {
       arriving = if events.to[k] == number { amount[k] } else { 0 }
       departing = if events.from[k] == number { amount[k] } else { 0 }
       row[k] = row[k] +% arriving -% departing  // Counts stay far from the ends of an i32.
     }
+  }
+
+  prove every k in 0..width {
+    lane_total(newts, k)
+      == lane_total(old newts, k)
+        + share(events.to[k], newts.size, amount[k])
+        - share(events.from[k], newts.size, amount[k])
+  } by {
+    total_after_transfer(old newts, newts, k, events.from[k], events.to[k], amount[k])
   }
 }
 
@@ -233,4 +301,23 @@ inline fn Streams.fractions(edit self) -> Floats {
   }
 
   fractions
+}
+
+// In every lane, each pond is somewhere between empty and full.
+spec fn fits(patches: [Patch], newts: [Ints]) -> Bool {
+  newts.size == patches.size and every pond, row in newts {
+    every k in 0..width { 0 <= row[k] <= patches[pond].capacity }
+  }
+}
+
+spec fn has_newts_to_give(newts: [Ints], ponds: Ints) -> Bool {
+  every k in 0..width {
+    ponds[k] == nowhere or (0 <= ponds[k] < newts.size and newts[ponds[k]][k] > 0)
+  }
+}
+
+spec fn lane_total(newts: [Ints], k: Int) -> Int {
+  require 0 <= k < width
+
+  newts.sum(row => Int(row[k]))
 }
