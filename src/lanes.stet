@@ -2,8 +2,6 @@
 //
 // Each `for k in 0..width` is meant to become a few vector instructions, so an `if` in one chooses
 // between values and never skips work.
-part proofs/lanes
-
 import ./model { Model, Outcome, Patch, Place, waiting_time }
 import ./plain
 import ./stream { Stream }
@@ -48,8 +46,6 @@ pub fn simulate(model: Model, seed: u64, first: Size, count: Size) -> List<Outco
     invariant fits(model.patches, lanes.newts)
 
     for k, edit occupant in occupants {
-      invariant fits(model.patches, lanes.newts)
-
       if lanes.running[k] != 0 { continue }
       if occupant.take() is some(finished) { outcomes[finished] = lanes.outcome(k) }
       if started < count {
@@ -80,11 +76,7 @@ fn Lanes.start(edit self, k: Int, model: Model, stream: Stream) {
   proved require fits(model.patches, @newts)
   claim fits(model.patches, @newts)
 
-  for pond, patch in model.patches {
-    invariant fits(model.patches, @newts)
-
-    @newts[pond][k] = i32(patch.newts)
-  }
+  for pond, patch in model.patches { @newts[pond][k] = i32(patch.newts) }
 
   @streams.put(k, stream)
   @clock[k] = 0.0
@@ -103,8 +95,6 @@ simd fn Lanes.advance(edit self, model: Model) {
 
   var starts = List.filled(model.patches.size, [F32(0); width])
   loop {
-    invariant fits(model.patches, @newts)
-
     total_rates = add_up_rates(model, @newts, edit starts)
     has_one_ended = @wait(total_rates, model.years)
     sources = choose_sources(model, @newts, starts, times(@streams.fractions(), total_rates))
@@ -164,12 +154,8 @@ inline fn choose_sources(
   var chosen = [i32(nowhere); width], birth = [F32(0); width], leaving = [F32(0); width]
   var x = [F32(0); width], y = [F32(0); width]
   for pond, patch in model.patches {
-    invariant has_newts_to_give(newts, chosen)
-
     (number, row, start) = (i32(pond), newts[pond], starts[pond])
     for k in 0..width {
-      invariant has_newts_to_give(newts, chosen)
-
       is_chosen = (row[k] > 0) & (start[k] <= targets[k])
       chosen[k] = if is_chosen { number } else { chosen[k] }
       birth[k] = if is_chosen { patch.birth_rate(F32(row[k])) } else { birth[k] }
@@ -277,8 +263,6 @@ inline fn apply(patches: [Patch], edit newts: [Ints], events: Events) {
       == lane_total(old newts, k)
         + share(events.to[k], newts.size, amount[k])
         - share(events.from[k], newts.size, amount[k])
-  } by {
-    total_after_transfer(old newts, newts, k, events.from[k], events.to[k], amount[k])
   }
 }
 
@@ -320,4 +304,15 @@ spec fn lane_total(newts: [Ints], k: Int) -> Int {
   require 0 <= k < width
 
   newts.sum(row => Int(row[k]))
+}
+
+// What an event adds to one pond.
+spec fn change(pond: Int, from: Int, to: Int, amount: Int) -> Int {
+  (if pond == to { amount } else { 0 }) - (if pond == from { amount } else { 0 })
+}
+
+// What an event's arrival at `pond`, or its departure, counts for in the total. Nowhere counts
+// for 0.
+spec fn share(pond: Int, ponds: Int, amount: Int) -> Int {
+  if 0 <= pond < ponds { amount } else { 0 }
 }

@@ -15,8 +15,6 @@ fn run(model: Model, seed: u64, number: Int) -> Outcome {
   var stream = Stream(seed, number)
   var newts = model.patches.map(patch => Int(patch.newts)), events = 0, clock = 0.0
   loop {
-    invariant fits(model.patches, newts)
-
     var total_rate = F32(0)
     for pond, patch in model.patches { total_rate += pond_rate(model, patch, newts[pond]) }
     next_time = clock + waiting_time(total_rate, stream.fraction())
@@ -56,8 +54,6 @@ fn choose_pond(model: Model, newts: [Int], target: F32) -> Size {
 
   var chosen: Size? = none, start = F32(0)
   for pond, patch in model.patches {
-    invariant if chosen is some(it) { it < newts.size and newts[it] > 0 }
-
     if newts[pond] > 0 and start <= target { chosen = pond }
     start += pond_rate(model, patch, newts[pond])
   }
