@@ -13,8 +13,11 @@ pub fn write(findings: [Finding], settings: Settings) -> Text {
 }
 
 fn heading(findings: [Finding], settings: Settings) -> Text {
+  species = settings.species
   events = findings.sum(finding => finding.events) / findings.size / settings.runs
   "Chance that any newts are left in year {settings.years}, with 95% intervals\n"
+    + "Yearly rates: birth {species.birth}, death {species.death}, "
+    + "migration {species.migration} (halved at {species.range} m)\n"
     + "{settings.runs.with_noun("run", "runs")} for each option, "
     + "{events.with_noun("event", "events")} in an average run, seed {settings.seed}\n"
 }
@@ -65,9 +68,11 @@ fn percentages(estimate: Estimate, places: Int, signed: Bool) -> Text {
 
 fn verdict(standings: [Standing]) -> Text {
   contenders = standings.filter(standing => standing.ranks.best == 1)
-  names = printf.replace_control_chars(contenders.map(option_name).join(", "))
-  if contenders.size == 1 { return "Clearly the best: {names}\n" }
-  "Too close to call for first place: {names}\nMore runs, by --runs, may tell them apart.\n"
+  if contenders is [winner] {
+    return "Clearly the best: {printf.replace_control_chars(option_name(winner))}\n"
+  }
+
+  "Too close to call: {contenders.size} options could be the best. Try a larger --runs.\n"
 }
 
 // The chart's range, in whole percent.

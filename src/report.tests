@@ -16,6 +16,7 @@ fn report_for(survivors: [Int], runs: Runs) -> Text {
 test "close options look close" {
   expect report_for([400, 610, 625], 1000) == """
     Chance that any newts are left in year 50, with 95% intervals
+    Yearly rates: birth 1.2, death 0.7, migration 0.5 (halved at 100 m)
     1,000 runs for each option, 4,321 events in an average run, seed 9
 
     Rank  Could be  Dig                 Survival %          Gain in points  30%                    70%
@@ -23,8 +24,7 @@ test "close options look close" {
        2  1-2       Ash        61.0 (57.9 to 64.0)  +21.0 (+16.6 to +25.3)  |                --o--   |
        3  3         (nothing)  40.0 (37.0 to 43.1)                          |    --o-                |
 
-    Too close to call for first place: Birch, Ash
-    More runs, by --runs, may tell them apart.
+    Too close to call: 2 options could be the best. Try a larger --runs.
 
     """
 }
@@ -47,7 +47,7 @@ test "a name can't send commands to the terminal" {
 
 test "every survival figure is printed with an interval around it" (a: u16, b: u16, more: u16) {
   runs = Int(max(a, b)) + more + 1
-  for line in report_for([a, b], runs).lines()[4..6] {
+  for line in report_for([a, b], runs).lines()[5..7] {
     words = line.replace("(nothing)", "nothing").words().list()
     figures =
       [words[3], words[4].trim_prefix("("), words[6].trim_suffix(")")].filter_map(w => w.to_float())
