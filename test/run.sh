@@ -4,7 +4,8 @@
 set -eu
 reserve="$(dirname "$0")/../examples/fenwick.csv"
 
-timeout 10 "$PROGRAM" "$reserve" > report
+# An optimized build takes a tenth of a second. The limits leave room for a development build.
+timeout 30 "$PROGRAM" "$reserve" > report
 cat report
 grep -Eq '^1,000 runs for each option, [3-9],[0-9]{3} events in an average run' report
 
@@ -14,5 +15,5 @@ test "$(grep -Ec '  [0-9.]+ \([0-9.]+ to [0-9.]+\)  ' report)" = 13
 # One core gives the same report as all of them.
 if command -v taskset > /dev/null; then
   core=$(taskset -cp $$ | sed 's/.*: //; s/[,-].*//')
-  timeout 30 taskset -c "$core" "$PROGRAM" "$reserve" | diff report -
+  timeout 90 taskset -c "$core" "$PROGRAM" "$reserve" | diff report -
 fi
