@@ -15,3 +15,22 @@
 5. No survival estimate is shown without its uncertainty, and options that are too close to call
    look that way.
 6. The same reserve, settings and seed give the same report, on any number of cores.
+
+## Other rules that a user would notice
+- A reserve needs at least one newt and one site. Names must be different and not blank. A pond
+  needs a number of newts, up to its capacity, and a site's is blank or 0.
+- Blank rows are skipped, and spaces around a cell are ignored, except in the header.
+- The arithmetic sets these limits: a capacity of up to 16,777,216, coordinates within a billion
+  meters of 0, rates of up to a million, and a range from 1 meter to a billion.
+- A random choice has 2^23 steps, so the odds of a pond with less than about a millionth of all
+  events are only roughly right.
+- The intervals are approximate, and with only a handful of runs they can be too narrow.
+- A newt that's turned back by a full pond still counts as an event.
+- Digging nothing is ranked like any other option. Options that tie share a rank, and are listed
+  with digging nothing first, then sites in the file's order, then pairs.
+- An option's random numbers depend on the seed and its position. `--dig 2` leaves the single sites'
+  survival figures as they were, but reordering the file changes them, within their uncertainty.
+- Percentages have enough places to show one run, and intervals are rounded outward.
+- The exit code is 1 for an invalid reserve, 2 for a bad setting or a file that can't be read as
+  text, and 3 if the report can't be written. A difference that `--check` finds is a bug, and panics
+  with 101.
