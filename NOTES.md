@@ -21,7 +21,8 @@
   needs a number of newts, up to its capacity, and a site's is blank or 0.
 - Blank rows are skipped, and spaces around a cell are ignored, except in the header.
 - The arithmetic sets these limits: a capacity of up to 16,777,216, coordinates within a billion
-  meters of 0, rates of up to a million, and a range from 1 meter to a billion.
+  meters of 0, rates of up to a million, a range from 1 meter to a billion, and up to 2^56
+  runs.
 - A random choice has 2^23 steps, so the odds of a pond with less than about a millionth of all
   events are only roughly right.
 - The intervals are approximate, and with only a handful of runs they can be too narrow.

@@ -1,6 +1,7 @@
 // What a number of runs says about the chance of survival, and how sure that is.
 
-pub type Runs = Int where it >= 1
+// A run's number has to fit in a Size.
+pub type Runs = Int where 1 <= it <= 1 << 56
 
 pub data Tally { survived: Int, runs: Runs } where 0 <= survived <= runs
 

@@ -63,6 +63,7 @@ test "a setting that's out of range is refused" with scenarios {
     ("--dig", "0"),
     ("--dig", "3"),
     ("--runs", "0"),
+    ("--runs", "9223372036854775807"),
     ("--years", "0"),
     ("--years", "inf"),
     ("--seed", "-1"),
