@@ -34,20 +34,26 @@ data Sources { pond: Ints, birth: Floats, leaving: Floats, x: Floats, y: Floats 
 // nowhere, and a lane that's masked out has nowhere for both.
 data Events { from: Ints, to: Ints }
 
-// Returns the outcomes of `count` of a seed's runs, starting with number `first`. A lane whose run
-// has ended is given the next one, and stays masked out once there are no more.
+// Returns the outcomes of `count` of a seed's runs, starting with number `first`.
 pub fn simulate(model: Model, seed: u64, first: Size, count: Size) -> List<Outcome> {
   tested claim same as plain.simulate
 
-  var lanes = Lanes(model), started: Size = 0
   var outcomes = List.filled(count, Outcome { newts: [], events: 0, last_event: 0.0 })
-  var occupants: [Size?; width] = [none; width]  // which outcome each lane is working on
+  each_run(model, seed, first, count, (number, outcome) => { outcomes[number - first] = outcome })
+  outcomes
+}
+
+// Passes on each of those runs' number and outcome as it ends, so that none has to be kept. A lane
+// whose run has ended is given the next one, and stays masked out once there are no more.
+pub fn each_run(model: Model, seed: u64, first: Size, count: Size, handle: fn(Int, Outcome)) {
+  var lanes = Lanes(model), started: Size = 0
+  var occupants: [Size?; width] = [none; width]  // which run each lane is working on
   loop {
     invariant fits(model.patches, lanes.newts)
 
     for k, edit occupant in occupants {
       if lanes.running[k] != 0 { continue }
-      if occupant.take() is some(finished) { outcomes[finished] = lanes.outcome(k) }
+      if occupant.take() is some(finished) { handle(first + finished, lanes.outcome(k)) }
       if started < count {
         lanes.start(k, model, Stream(seed, first + started))
         occupant = started
@@ -55,7 +61,7 @@ pub fn simulate(model: Model, seed: u64, first: Size, count: Size) -> List<Outco
       }
     }
 
-    if occupants.all(occupant => occupant is none) { return outcomes }
+    if occupants.all(occupant => occupant is none) { return }
     lanes.advance(model)
   }
 }

@@ -9,7 +9,7 @@ pub fn simulate(model: Model, seed: u64, first: Size, count: Size) -> List<Outco
   List.filled_by(count, i => run(model, seed, first + i))
 }
 
-fn run(model: Model, seed: u64, number: Int) -> Outcome {
+pub fn run(model: Model, seed: u64, number: Int) -> Outcome {
   claim fits(model.patches, result.newts)
 
   var stream = Stream(seed, number)

@@ -7,8 +7,11 @@ import ./model { Model, Species, Years }
 import ./plain
 import ./reserve { Pond, Reserve }
 
-// A batch is one core's job. It fills the lanes eight times over, so they're seldom masked out.
-const batch_size = 256
+// A batch is one core's job. Lanes sit idle while its last runs end, which favors large batches,
+// but a study needs enough of them to keep every core busy.
+const min_batch_size = 256
+const max_batch_size = 4096
+const wanted_batches = 30
 const max_jobs_per_option = 500
 
 // The most ponds that there's money for.
@@ -31,10 +34,11 @@ data Totals { survived: Int = 0, events: Int = 0 }
 // The first finding is for digging nothing.
 pub fn run(reserve: Reserve, settings: Settings) -> List<Finding> {
   options = list_options(reserve.sites, settings.budget)
+  size = batch_size(settings.runs, options.size)
   parallel.filled_by(options.size, number => {
     // The intervals for differences take it that no two options share their random numbers.
     var seeds = random.stream(settings.seed, number)
-    try_option(reserve.ponds, options[number], settings, seeds.next())
+    try_option(reserve.ponds, options[number], settings, seeds.next(), size)
   })
 }
 
@@ -51,24 +55,34 @@ fn list_options(sites: [Pond], budget: Budget) -> List<List<Pond>> {
   options
 }
 
-fn try_option(ponds: List<Pond>, dug: List<Pond>, settings: Settings, seed: u64) -> Finding {
+// Splits an option's runs evenly.
+fn batch_size(runs: Runs, options: Int) -> Runs {
+  batches = min(wanted_batches.ceil_div(options), runs.ceil_div(min_batch_size))
+  runs.ceil_div(max(batches, runs.ceil_div(max_batch_size)))
+}
+
+fn try_option(
+  ponds: List<Pond>,
+  dug: List<Pond>,
+  settings: Settings,
+  seed: u64,
+  size: Runs,
+) -> Finding {
   model = Model(ponds + dug, settings.species, settings.years)
   totals = parallel.fold(
-    settings.runs.ceil_div(batch_size),
+    settings.runs.ceil_div(size),
     max_jobs_per_option,
     Totals {},
     (edit sum, batch) => {
-      first = batch * batch_size
-      count = min(batch_size, settings.runs - first)
-      outcomes = lanes.simulate(model, seed, first, count)
-      if settings.is_checked and outcomes != plain.simulate(model, seed, first, count) {
-        panic("a run differs from the plain version's")
-      }
+      first = batch * size
+      lanes.each_run(model, seed, first, min(size, settings.runs - first), (number, outcome) => {
+        if settings.is_checked and outcome != plain.run(model, seed, number) {
+          panic("a run differs from the plain version's")
+        }
 
-      for outcome in outcomes {
         sum.survived += Int(outcome.has_survived())
         sum.events += outcome.events
-      }
+      })
     },
     (edit sum, take part) => {
       sum.survived += part.survived

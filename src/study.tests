@@ -10,13 +10,20 @@ const far = Pond { ..pond(900.0, 0.0, 5, 0), name: "far" }
 fn settings(runs: Runs) -> Settings { Settings { species: newt, years: 4.0, runs, seed: 3 } }
 
 test "each option's runs are counted once, however they fall into batches" {
-  runs = each(1, batch_size, batch_size + 1, 3 * batch_size - 1)
+  size = min_batch_size
+  runs = each(1, size, size + 1, 3 * size - 1)
   outcomes = plain.simulate(Model([home, near], newt, 4.0), 5, 0, runs)
-  expect try_option([home], [near], settings(runs), 5) == Finding {
+  expect try_option([home], [near], settings(runs), 5, size) == Finding {
     sites: ["near"],
     tally: Tally { survived: outcomes.count(outcome => outcome.newts.sum() > 0), runs },
     events: outcomes.sum(outcome => outcome.events),
   }
+}
+
+test "batches are as large as they can be while the cores have enough to share" {
+  expect batch_size(10_000, 79) == 3334 and batch_size(2000, 31) == 2000
+  expect batch_size(1000, 13) == 334 and batch_size(1000, 2) == 250
+  expect batch_size(1, 2) == 1 and batch_size(1 << 56, 2) == max_batch_size
 }
 
 test "each option's interval holds its exact chance of survival" {
