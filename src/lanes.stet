@@ -2,8 +2,10 @@
 //
 // Each `for k in 0..width` is meant to become a few vector instructions, so an `if` in one chooses
 // between values and never skips work.
-import ./model { Model, Outcome, Patch, Place, waiting_time }
+import masks
+import ./model { Model, Outcome, Patch, waiting_time }
 import ./plain
+import ./routes { Routes }
 import ./stream { Stream }
 
 // Two AVX-512 vectors, or four of AVX2's. Each stage of an event waits for the one before it, so a
@@ -28,7 +30,7 @@ type Lanes {
 }
 
 // The pond where each lane's next event happens, and what's known of it.
-data Sources { pond: Ints, birth: Floats, leaving: Floats, x: Floats, y: Floats }
+data Sources { pond: Ints, birth: Floats, leaving: Floats }
 
 // Every event takes a newt from one pond to another. A newborn comes from nowhere, a dead newt goes
 // nowhere, and a lane that's masked out has nowhere for both.
@@ -46,6 +48,7 @@ pub fn simulate(model: Model, seed: u64, first: Size, count: Size) -> List<Outco
 // Passes on each of those runs' number and outcome as it ends, so that none has to be kept. A lane
 // whose run has ended is given the next one, and stays masked out once there are no more.
 pub fn each_run(model: Model, seed: u64, first: Size, count: Size, handle: fn(Int, Outcome)) {
+  routes = List.filled_by(model.patches.size, from => Routes(model, from))
   var lanes = Lanes(model), started: Size = 0
   var occupants: [Size?; width] = [none; width]  // which run each lane is working on
   loop {
@@ -62,7 +65,7 @@ pub fn each_run(model: Model, seed: u64, first: Size, count: Size, handle: fn(In
     }
 
     if occupants.all(occupant => occupant is none) { return }
-    lanes.advance(model)
+    lanes.advance(model, routes)
   }
 }
 
@@ -95,7 +98,7 @@ fn Lanes.outcome(self, k: Int) -> Outcome {
 }
 
 // Takes an event in every running lane, again and again, until one of the runs ends.
-simd fn Lanes.advance(edit self, model: Model) {
+simd fn Lanes.advance(edit self, model: Model, routes: [Routes]) {
   proved require fits(model.patches, @newts)
   claim fits(model.patches, @newts)
 
@@ -105,12 +108,8 @@ simd fn Lanes.advance(edit self, model: Model) {
     has_one_ended = @wait(total_rates, model.years)
     sources = choose_sources(model, @newts, starts, times(@streams.fractions(), total_rates))
     choices = @streams.fractions()
-    destinations = choose_destinations(model, sources, times(@streams.fractions(), sources.leaving))
-    apply(
-      model.patches,
-      edit @newts,
-      choose_events(model, sources, choices, destinations, @running),
-    )
+    events = choose_events(model, routes, sources, choices, @streams.next(), @running)
+    apply(model.patches, edit @newts, events)
     if has_one_ended { return }
   }
 }
@@ -158,7 +157,6 @@ inline fn choose_sources(
   claim has_newts_to_give(newts, result.pond)
 
   var chosen = [i32(nowhere); width], birth = [F32(0); width], leaving = [F32(0); width]
-  var x = [F32(0); width], y = [F32(0); width]
   for pond, patch in model.patches {
     (number, row, start) = (i32(pond), newts[pond], starts[pond])
     for k in 0..width {
@@ -166,57 +164,43 @@ inline fn choose_sources(
       chosen[k] = if is_chosen { number } else { chosen[k] }
       birth[k] = if is_chosen { patch.birth_rate(F32(row[k])) } else { birth[k] }
       leaving[k] = if is_chosen { patch.leaving } else { leaving[k] }
-      x[k] = if is_chosen { patch.place.x } else { x[k] }
-      y[k] = if is_chosen { patch.place.y } else { y[k] }
     }
   }
 
-  Sources { pond: chosen, birth, leaving, x, y }
-}
-
-// Chooses where each lane's newt would go. The rates are worked out afresh, since a table of them
-// would take a load for each lane too.
-inline fn choose_destinations(model: Model, sources: Sources, targets: Floats) -> Ints {
-  // A newt that sets out always has a pond to go to, so a move is never taken for a death.
-  claim every k in 0..width {
-    result[k] == sources.pond[k] or 0 <= result[k] < model.patches.size
-  }
-
-  var chosen = sources.pond, start = [F32(0); width]
-  for pond, patch in model.patches {
-    number = i32(pond)
-    for k in 0..width {
-      is_other = sources.pond[k] != number
-      rate = model.move_rate(Place { x: sources.x[k], y: sources.y[k] }, patch.place)
-      chosen[k] = if is_other & (start[k] <= targets[k]) { number } else { chosen[k] }
-      start[k] = if is_other { start[k] + rate } else { start[k] }
-    }
-  }
-
-  chosen
+  Sources { pond: chosen, birth, leaving }
 }
 
 // Chooses among a birth, a death and a move, by their shares of a newt's rate.
 inline fn choose_events(
   model: Model,
+  routes: [Routes],
   sources: Sources,
   choices: Floats,
-  destinations: Ints,
+  route_bits: [u32; width],
   running: Ints,
 ) -> Events {
   claim every k in 0..width {
     result.from[k] == nowhere or result.from[k] == sources.pond[k]
   }
 
-  var from = [i32(0); width], to = [i32(0); width]
+  var from = [i32(0); width], to = [i32(0); width], moving = [i32(0); width]
   for k in 0..width {
     staying = sources.birth[k] + model.death
     choice = choices[k] * (staying + sources.leaving[k])
     is_birth = choice < sources.birth[k]
     is_masked = running[k] == 0
-    onward = if choice < staying { i32(nowhere) } else { destinations[k] }
     from[k] = if is_masked | is_birth { nowhere } else { sources.pond[k] }
-    to[k] = if is_masked { nowhere } else if is_birth { sources.pond[k] } else { onward }
+    to[k] = if is_masked | (not is_birth) { nowhere } else { sources.pond[k] }
+    moving[k] = if choice < staying { 0 } else { running[k] }
+  }
+
+  // Most events aren't moves, so only the lanes that need a destination look one up.
+  var movers = u64(masks.bitmask_x32(k => moving[k] != 0))
+  while movers != 0 {
+    k = masks.first_set_bit(movers)
+    movers = masks.clear_first_set_bit(movers)
+    home = Size(from[k])
+    to[k] = i32(routes[home].destination(model, home, route_bits[k]))
   }
 
   Events { from, to }
@@ -291,6 +275,17 @@ inline fn Streams.fractions(edit self) -> Floats {
   }
 
   fractions
+}
+
+inline fn Streams.next(edit self) -> [u32; width] {
+  var bits = [u32(0); width]
+  for k in 0..width {
+    var stream = Stream { a: @a[k], b: @b[k], c: @c[k], d: @d[k] }
+    bits[k] = stream.next()
+    @put(k, stream)
+  }
+
+  bits
 }
 
 // In every lane, each pond is somewhere between empty and full.

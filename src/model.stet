@@ -16,20 +16,24 @@ pub data Species {
   range: Distance,  // the meters at which migration is halved
 }
 
+// A rate as the simulation sees it. None is negative, so a running total of them never falls, which
+// the fast version's searches rely on. The top is beyond what any reserve could add up to.
+pub type Intensity = F32 where 0.0 <= it <= 1e20
+
 // A pond as the simulation sees it.
 pub data Patch {
   capacity: Capacity,
   newts: Newts,  // at the start
   place: Place,
-  fertility: F32,  // a newt's birth rate for each free place in the pond
-  leaving: F32,    // a newt's rate of setting out, for all other ponds together
+  fertility: Intensity,  // a newt's birth rate for each free place in the pond
+  leaving: Intensity,    // a newt's rate of setting out, for all other ponds together
 } where newts <= capacity
 
 // A position, in units of the species' range.
-pub data Place { x: F32, y: F32 }
+pub data Place { x: F32, y: F32 } where x.is_finite() and y.is_finite()
 
 // All that the runs of one option have in common.
-pub data Model { patches: List<Patch>, death: F32, migration: F32, years: Years }
+pub data Model { patches: List<Patch>, death: Intensity, migration: Intensity, years: Years }
 
 // How one run ended.
 pub data Outcome {

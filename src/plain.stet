@@ -62,7 +62,7 @@ fn choose_pond(model: Model, newts: [Int], target: F32) -> Size {
 }
 
 // Returns `from` if there's no other pond.
-fn choose_destination(model: Model, from: Size, target: F32) -> Size {
+pub fn choose_destination(model: Model, from: Size, target: F32) -> Size {
   claim result < model.patches.size
 
   home = model.patches[from].place

@@ -20,7 +20,7 @@ pub fn Stream.new(seed: u64, run: Int) -> Stream {
 // Returns a number that's strictly between 0 and 1.
 pub inline fn Stream.fraction(edit self) -> F32 { to_fraction(@next()) }
 
-inline fn Stream.next(edit self) -> u32 {
+pub inline fn Stream.next(edit self) -> u32 {
   bits = (@a +% @d).rotate_left(7) +% @a
   shifted = @b <<% 9
   @c ^= @a
@@ -34,7 +34,7 @@ inline fn Stream.next(edit self) -> u32 {
 
 // Returns the middle of one of 2^23 equal steps. It's never 0, whose logarithm is infinite, nor 1,
 // which would be a wait of no time.
-inline fn to_fraction(bits: u32) -> F32 {
+pub inline fn to_fraction(bits: u32) -> F32 {
   claim 0.0 < result < 1.0
 
   (F32(i32(bits >> 9)) + 0.5) * (1.0 / 8_388_608.0)
