@@ -1,319 +1,271 @@
 // Gillespie's direct method, with a run in each lane of a vector.
 //
 // Each `for k in 0..width` is meant to become a few vector instructions, so an `if` in one chooses
-// between values and never skips work.
+// between values and never skips work. A long calculation is split into a loop for each operation,
+// so that one vector's work fills the time that another spends waiting.
+import hint
 import masks
-import ./model { Model, Outcome, Patch, waiting_time }
+import ./model { Model, Outcome }
 import ./plain
+import ./ponds { Floats, NewRates, Ponds, Words, to_float, width }
 import ./routes { Routes }
 import ./stream { Stream }
 
-// Two AVX-512 vectors, or four of AVX2's. Each stage of an event waits for the one before it, so a
-// single vector would leave the processor idle.
-const width = 32
+// A fraction of a total rate is less than the total, as Ponds.choose needs, unless the total is so
+// small that it's losing digits. The wait for that event is always longer than this many years, so
+// the lanes stop here, and leave a run that goes further to the plain version.
+const horizon = 1e30
 
-type Floats = [F32; width]
-type Ints = [i32; width]
-
-// Stands in for the number of a pond.
-const nowhere = -1
-
-// One Stream in each lane.
-type Streams { a: [u32; width], b: [u32; width], c: [u32; width], d: [u32; width] }
-
-type Lanes {
-  newts: List<Ints>,  // a row for each pond
-  streams: Streams,
-  clock: [F64; width],
-  events: [Int; width],
-  running: Ints,  // 1 while a lane's run goes on, and 0 once it's masked out
+// One Stream in each lane, and the four numbers that it has drawn for the next event.
+type Draws {
+  a: Words = [0; width],
+  b: Words = [0; width],
+  c: Words = [0; width],
+  d: Words = [0; width],
+  wait: Floats = [0.0; width],  // a fraction at first, and then its logarithm
+  pond: Floats = [0.0; width],
+  kind: Floats = [0.0; width],
+  route: Words = [0; width],
 }
 
-// The pond where each lane's next event happens, and what's known of it.
-data Sources { pond: Ints, birth: Floats, leaving: Floats }
+// A lane that's masked out has no newts, so nothing happens in it, and its clock is NaN, so it's
+// never late.
+type Lanes<n> {
+  ponds: Ponds<n>,
+  routes: List<Routes>,
+  draws: Draws = Draws {},
+  clock: [F64; width] = [F64.nan(); width],
+  running: u64 = 0,  // a bit for each lane
+  steps: Int = 0,    // in each, every running lane takes one event
+  first_step: [Int; width] = [0; width],
 
-// Every event takes a newt from one pond to another. A newborn comes from nowhere, a dead newt goes
-// nowhere, and a lane that's masked out has nowhere for both.
-data Events { from: Ints, to: Ints }
+  // What the stages of a step pass to each other.
+  total_rates: Floats = [0.0; width],
+  waits: Floats = [0.0; width],
+  sources: Words = [0; width],
+  route_bits: Words = [0; width],
+  new_rates: NewRates = NewRates {},
+}
+
+// A bit for each lane. If any lane's event would come too late, then no lane takes one.
+data Choices { late: u64, moving: u64 }
 
 // Returns the outcomes of `count` of a seed's runs, starting with number `first`.
 pub fn simulate(model: Model, seed: u64, first: Size, count: Size) -> List<Outcome> {
   tested claim same as plain.simulate
+  tested claim every outcome in result { plain.fits(model.patches, outcome.newts) }
 
   var outcomes = List.filled(count, Outcome { newts: [], events: 0, last_event: 0.0 })
   each_run(model, seed, first, count, (number, outcome) => { outcomes[number - first] = outcome })
   outcomes
 }
 
-// Passes on each of those runs' number and outcome as it ends, so that none has to be kept. A lane
-// whose run has ended is given the next one, and stays masked out once there are no more.
+// Passes on each of those runs' number and outcome as it ends, so that none has to be kept.
 pub fn each_run(model: Model, seed: u64, first: Size, count: Size, handle: fn(Int, Outcome)) {
+  if model.patches.all(patch => patch.capacity < 256) {
+    fill_lanes<1>(model, seed, first, count, handle)
+  } else {
+    fill_lanes<4>(model, seed, first, count, handle)
+  }
+}
+
+// A lane whose run has ended is given the next one, and stays masked out once there are no more.
+fn fill_lanes<n>(model: Model, seed: u64, first: Size, count: Size, handle: fn(Int, Outcome)) {
+  var lanes = Lanes.new<n>(model), next: Int = first, free = u64.max_value()
+  var occupants: [Int?; width] = [none; width]  // which run each lane is working on
+  loop {
+    while free != 0 {
+      k = masks.first_set_bit(free)
+      free = masks.clear_first_set_bit(free)
+      if occupants[k].take() is some(number) {
+        handle(number, lanes.outcome(k, model) else plain.run(model, seed, number))
+        if next == first + count { lanes.mask_out(k, model) }
+      }
+
+      if next < first + count {
+        lanes.start(k, model, seed, next)
+        occupants[k] = next
+        next += 1
+      }
+    }
+
+    if lanes.running == 0 { return }
+    while free == 0 { free = lanes.step(model) }
+  }
+}
+
+fn Lanes.new<n>(model: Model) -> Lanes<n> {
   routes = List.filled_by(model.patches.size, from => Routes(model, from))
-  var lanes = Lanes(model), started: Size = 0
-  var occupants: [Size?; width] = [none; width]  // which run each lane is working on
-  loop {
-    invariant fits(model.patches, lanes.newts)
-
-    for k, edit occupant in occupants {
-      if lanes.running[k] != 0 { continue }
-      if occupant.take() is some(finished) { handle(first + finished, lanes.outcome(k)) }
-      if started < count {
-        lanes.start(k, model, Stream(seed, first + started))
-        occupant = started
-        started += 1
-      }
-    }
-
-    if occupants.all(occupant => occupant is none) { return }
-    lanes.advance(model, routes)
-  }
+  Lanes<n> { ponds: Ponds.new<n>(model), routes }
 }
 
-fn Lanes.new(model: Model) -> Lanes {
-  claim fits(model.patches, result.newts)
+fn Lanes.start<n>(edit self, k: Int, model: Model, seed: u64, number: Int) {
+  for pond, patch in model.patches { @ponds.set_count(pond, k, u32(patch.newts)) }
 
-  Lanes {
-    newts: List.filled(model.patches.size, [i32(0); width]),
-    streams: Streams { a: [0; width], b: [0; width], c: [0; width], d: [0; width] },
-    clock: [0.0; width],
-    events: [0; width],
-    running: [0; width],
-  }
-}
+  var stream = Stream(seed, number)
+  edit draws = @draws
+  draws.wait[k] = stream.fraction().ln()
+  draws.pond[k] = stream.fraction()
+  draws.kind[k] = stream.fraction()
+  draws.route[k] = stream.next()
+  (draws.a[k], draws.b[k], draws.c[k], draws.d[k]) = (stream.a, stream.b, stream.c, stream.d)
 
-fn Lanes.start(edit self, k: Int, model: Model, stream: Stream) {
-  proved require fits(model.patches, @newts)
-  claim fits(model.patches, @newts)
-
-  for pond, patch in model.patches { @newts[pond][k] = i32(patch.newts) }
-
-  @streams.put(k, stream)
   @clock[k] = 0.0
-  @events[k] = 0
-  @running[k] = 1
+  @first_step[k] = @steps
+  @running |= u64(1) << k
 }
 
-fn Lanes.outcome(self, k: Int) -> Outcome {
-  Outcome { newts: @newts.map(row => Int(row[k])), events: @events[k], last_event: @clock[k] }
+fn Lanes.mask_out<n>(edit self, k: Int, model: Model) {
+  for pond in 0..model.patches.size { @ponds.set_count(pond, k, 0) }
+  @clock[k] = F64.nan()
+  @running &= ~(u64(1) << k)
 }
 
-// Takes an event in every running lane, again and again, until one of the runs ends.
-simd fn Lanes.advance(edit self, model: Model, routes: [Routes]) {
-  proved require fits(model.patches, @newts)
-  claim fits(model.patches, @newts)
+// Returns none if the run may have more events, beyond the horizon.
+fn Lanes.outcome<n>(self, k: Int, model: Model) -> Outcome? {
+  if model.years > horizon and @total_rates[k] > 0.0 { return none }
 
-  var starts = List.filled(model.patches.size, [F32(0); width])
-  loop {
-    total_rates = add_up_rates(model, @newts, edit starts)
-    has_one_ended = @wait(total_rates, model.years)
-    sources = choose_sources(model, @newts, starts, times(@streams.fractions(), total_rates))
-    choices = @streams.fractions()
-    events = choose_events(model, routes, sources, choices, @streams.next(), @running)
-    apply(model.patches, edit @newts, events)
-    if has_one_ended { return }
+  Outcome {
+    newts: List.filled_by(model.patches.size, pond => Int(@ponds.count(pond, k))),
+    events: @steps - @first_step[k],
+    last_event: @clock[k],
   }
 }
 
-// Lays the ponds' rates end to end, notes where each starts, and returns their total.
-inline fn add_up_rates(model: Model, newts: [Ints], edit starts: [Floats]) -> Floats {
-  var total = [F32(0); width]
-  for pond, patch in model.patches {
-    starts[pond] = total
-    row = newts[pond]
-    for k in 0..width {
-      count = F32(row[k])
-      total[k] += count * (patch.birth_rate(count) + model.death + patch.leaving)
-    }
-  }
+// Takes an event in every running lane, and returns 0. But if some runs have ended, it takes none
+// and returns their lanes.
+//
+// This order of the stages is the fastest that was found, and each is faster for not being inlined.
+inline fn Lanes.step<n>(edit self, model: Model) -> u64 {
+  @find_waits()
+  choices = @take_events(model.death, min(model.years, horizon))
+  if choices.late != 0 { return choices.late }
 
-  total
+  @draw_and_store_rates()
+  @draws.take_logarithms()
+  @finish_moves(model, choices.moving)
+  @steps += 1
+  0
 }
 
-// Moves each clock on to its next event, or masks the lane out if that would come too late. Returns
-// true if it masked any out.
-inline fn Lanes.wait(edit self, total_rates: Floats, years: F64) -> Bool {
-  fractions = @streams.fractions()
-  var any_ended = i32(0)
+simd fn Lanes.find_waits<n>(edit self) {
+  hint.no_inline()
+  totals = @ponds.add_up_rates()
+  for k in 0..width { @total_rates[k] = totals[k] }
+  for k in 0..width { @waits[k] = -@draws.wait[k] / totals[k] }
+}
+
+// Chooses each lane's pond and what happens there, and moves its clock on. A newt that sets out is
+// taken from its pond here, and `finish_moves` puts it in another.
+simd fn Lanes.take_events<n>(edit self, death: F32, years: F64) -> Choices {
+  hint.no_inline()
+  var targets = [F32(0); width]
+  for k in 0..width { targets[k] = @draws.pond[k] * @total_rates[k] }
+  chosen = @ponds.choose(targets)
+  terms = @ponds.terms_of(chosen.pond)
+
+  var birth = [F32(0); width], staying = [F32(0); width], choice = [F32(0); width]
   for k in 0..width {
-    next_time = @clock[k] + waiting_time(total_rates[k], fractions[k])
-    ended = if next_time > years { @running[k] } else { 0 }
-    any_ended |= ended
-    @running[k] ^= ended
-    @clock[k] = if @running[k] != 0 { next_time } else { @clock[k] }
-    @events[k] +%= Int(@running[k])  // To wrap would take centuries.
+    birth[k] = terms.lane(k).birth_rate(to_float(chosen.count[k]))
   }
 
-  any_ended != 0
-}
+  for k in 0..width { staying[k] = birth[k] + death }
+  for k in 0..width { choice[k] = @draws.kind[k] * (staying[k] + terms.leaving[k]) }
+  moving = masks.bitmask_x64(k => choice[k] >= staying[k]) & @running
 
-// Chooses the last pond with newts that starts at or before the target. Its details are picked up
-// on the way, since looking them up afterward would take a load for each lane.
-inline fn choose_sources(
-  model: Model,
-  newts: [Ints],
-  starts: [Floats],
-  targets: Floats,
-) -> Sources {
-  claim has_newts_to_give(newts, result.pond)
-
-  var chosen = [i32(nowhere); width], birth = [F32(0); width], leaving = [F32(0); width]
-  for pond, patch in model.patches {
-    (number, row, start) = (i32(pond), newts[pond], starts[pond])
-    for k in 0..width {
-      is_chosen = (row[k] > 0) & (start[k] <= targets[k])
-      chosen[k] = if is_chosen { number } else { chosen[k] }
-      birth[k] = if is_chosen { patch.birth_rate(F32(row[k])) } else { birth[k] }
-      leaving[k] = if is_chosen { patch.leaving } else { leaving[k] }
-    }
-  }
-
-  Sources { pond: chosen, birth, leaving }
-}
-
-// Chooses among a birth, a death and a move, by their shares of a newt's rate.
-inline fn choose_events(
-  model: Model,
-  routes: [Routes],
-  sources: Sources,
-  choices: Floats,
-  route_bits: [u32; width],
-  running: Ints,
-) -> Events {
-  claim every k in 0..width {
-    result.from[k] == nowhere or result.from[k] == sources.pond[k]
-  }
-
-  var from = [i32(0); width], to = [i32(0); width], moving = [i32(0); width]
+  // A full pond's birth rate is 0, so it never has a birth.
+  var counts = [u32(0); width]
   for k in 0..width {
-    staying = sources.birth[k] + model.death
-    choice = choices[k] * (staying + sources.leaving[k])
-    is_birth = choice < sources.birth[k]
-    is_masked = running[k] == 0
-    from[k] = if is_masked | is_birth { nowhere } else { sources.pond[k] }
-    to[k] = if is_masked | (not is_birth) { nowhere } else { sources.pond[k] }
-    moving[k] = if choice < staying { 0 } else { running[k] }
+    count = chosen.count[k]
+    counts[k] = if count == 0 { 0 } else if choice[k] < birth[k] { count +% 1 } else { count -% 1 }
   }
 
-  // Most events aren't moves, so only the lanes that need a destination look one up.
-  var movers = u64(masks.bitmask_x32(k => moving[k] != 0))
-  while movers != 0 {
-    k = masks.first_set_bit(movers)
-    movers = masks.clear_first_set_bit(movers)
-    home = Size(from[k])
-    to[k] = i32(routes[home].destination(model, home, route_bits[k]))
+  // The clocks come last, when the divisions that they wait for are long done.
+  var times = [0.0; width]
+  for k in 0..width { times[k] = @clock[k] + F64(@waits[k]) }
+  if is_any_after(times, years) {
+    hint.cold_path()
+    return Choices { late: masks.bitmask_x64(k => times[k] > years), moving: 0 }
   }
 
-  Events { from, to }
+  for k in 0..width { @clock[k] = times[k] }
+  for k in 0..width { @sources[k] = chosen.pond[k] }
+  @ponds.set_counts(chosen, terms, counts, edit @new_rates)
+  Choices { late: 0, moving }
 }
 
-// Carries out each lane's event, unless it would put a newt in a full pond.
-inline fn apply(patches: [Patch], edit newts: [Ints], events: Events) {
-  proved require fits(patches, newts) and has_newts_to_give(newts, events.from)
-  claim fits(patches, newts)
-
-  // Migration never changes the total.
-  claim every k in 0..width {
-    if 0 <= events.from[k] < newts.size and 0 <= events.to[k] < newts.size {
-      lane_total(newts, k) == lane_total(old newts, k)
+inline fn is_any_after(times: [F64; width], years: F64) -> Bool {
+  var latest = [0.0; 8], found: u64 = 0
+  for row in 0..width / 8 {
+    for j in 0..8 {
+      time = times[row * 8 + j]
+      latest[j] = if time > latest[j] { time } else { latest[j] }
     }
   }
 
-  var amount = [i32(1); width]
-  for pond, patch in patches {
-    invariant every k in 0..width {
-      to = events.to[k]
-      amount[k] == if 0 <= to < pond and newts[to][k] >= patches[to].capacity { 0 } else { 1 }
+  for j in 0..8 {
+    found |= if latest[j] > years { u64(1) << j } else { 0 }
+  }
+
+  found != 0
+}
+
+// The two jobs use different parts of the processor, so they overlap if they take short turns.
+simd fn Lanes.draw_and_store_rates<n>(edit self) {
+  hint.no_inline()
+  for k in 0..width { @route_bits[k] = @draws.route[k] }
+  for part in 0..width / 16 {
+    @draws.draw(part * 16)
+    @ponds.store_rates(@new_rates, part * 16)
+  }
+}
+
+// Draws the next event's numbers in 16 lanes. Only local arrays get the widest vectors.
+inline fn Draws.draw(edit self, first_lane: Int) {
+  var a = [u32(0); 16], b = [u32(0); 16], c = [u32(0); 16], d = [u32(0); 16]
+  for j in 0..16 {
+    k = first_lane + j
+    (a[j], b[j], c[j], d[j]) = (@a[k], @b[k], @c[k], @d[k])
+  }
+
+  var wait = [F32(0); 16], pond = [F32(0); 16], kind = [F32(0); 16], route = [u32(0); 16]
+  for j in 0..16 {
+    var stream = Stream { a: a[j], b: b[j], c: c[j], d: d[j] }
+    wait[j] = stream.fraction()
+    pond[j] = stream.fraction()
+    kind[j] = stream.fraction()
+    route[j] = stream.next()
+    (a[j], b[j], c[j], d[j]) = (stream.a, stream.b, stream.c, stream.d)
+  }
+
+  for j in 0..16 {
+    k = first_lane + j
+    (@a[k], @b[k], @c[k], @d[k]) = (a[j], b[j], c[j], d[j])
+    (@wait[k], @pond[k], @kind[k], @route[k]) = (wait[j], pond[j], kind[j], route[j])
+  }
+}
+
+simd fn Draws.take_logarithms(edit self) {
+  hint.no_inline()
+  for k in 0..width { @wait[k] = @wait[k].ln() }
+}
+
+// Puts each newt that set out in its new pond, or back home if that one's full. Most events aren't
+// moves, so this visits only the lanes that need it.
+simd fn Lanes.finish_moves<n>(edit self, model: Model, moving: u64) {
+  hint.no_inline()
+  var left = moving
+  while left != 0 {
+    k = masks.first_set_bit(left)
+    left = masks.clear_first_set_bit(left)
+    from = Size(@sources[k])
+    to = @routes[from].destination(model, from, @route_bits[k])
+    count = @ponds.count(to, k)
+    if count < model.patches[to].capacity {
+      @ponds.set_count(to, k, count + 1)
+    } else {
+      hint.cold_path()
+      @ponds.set_count(from, k, @ponds.count(from, k) + 1)
     }
-
-    (number, row, capacity) = (i32(pond), newts[pond], i32(patch.capacity))
-    for k in 0..width {
-      amount[k] = if (events.to[k] == number) & (row[k] >= capacity) { 0 } else { amount[k] }
-    }
   }
-
-  for pond, edit row in newts {
-    invariant every p in 0..newts.size {
-      every k in 0..width {
-        newts[p][k]
-          == (old newts)[p][k]
-            + if p < pond { change(p, events.from[k], events.to[k], amount[k]) } else { 0 }
-      }
-    }
-
-    number = i32(pond)
-    for k in 0..width {
-      arriving = if events.to[k] == number { amount[k] } else { 0 }
-      departing = if events.from[k] == number { amount[k] } else { 0 }
-      row[k] = row[k] +% arriving -% departing  // Counts stay far from the ends of an i32.
-    }
-  }
-
-  prove every k in 0..width {
-    lane_total(newts, k)
-      == lane_total(old newts, k)
-        + share(events.to[k], newts.size, amount[k])
-        - share(events.from[k], newts.size, amount[k])
-  }
-}
-
-inline fn times(a: Floats, b: Floats) -> Floats {
-  var products = [F32(0); width]
-  for k in 0..width { products[k] = a[k] * b[k] }
-  products
-}
-
-inline fn Streams.put(edit self, k: Int, stream: Stream) {
-  (@a[k], @b[k], @c[k], @d[k]) = (stream.a, stream.b, stream.c, stream.d)
-}
-
-inline fn Streams.fractions(edit self) -> Floats {
-  var fractions = [F32(0); width]
-  for k in 0..width {
-    var stream = Stream { a: @a[k], b: @b[k], c: @c[k], d: @d[k] }
-    fractions[k] = stream.fraction()
-    @put(k, stream)
-  }
-
-  fractions
-}
-
-inline fn Streams.next(edit self) -> [u32; width] {
-  var bits = [u32(0); width]
-  for k in 0..width {
-    var stream = Stream { a: @a[k], b: @b[k], c: @c[k], d: @d[k] }
-    bits[k] = stream.next()
-    @put(k, stream)
-  }
-
-  bits
-}
-
-// In every lane, each pond is somewhere between empty and full.
-spec fn fits(patches: [Patch], newts: [Ints]) -> Bool {
-  newts.size == patches.size and every pond, row in newts {
-    every k in 0..width { 0 <= row[k] <= patches[pond].capacity }
-  }
-}
-
-spec fn has_newts_to_give(newts: [Ints], ponds: Ints) -> Bool {
-  every k in 0..width {
-    ponds[k] == nowhere or (0 <= ponds[k] < newts.size and newts[ponds[k]][k] > 0)
-  }
-}
-
-spec fn lane_total(newts: [Ints], k: Int) -> Int {
-  require 0 <= k < width
-
-  newts.sum(row => Int(row[k]))
-}
-
-// What an event adds to one pond.
-spec fn change(pond: Int, from: Int, to: Int, amount: Int) -> Int {
-  (if pond == to { amount } else { 0 }) - (if pond == from { amount } else { 0 })
-}
-
-// What an event's arrival at `pond`, or its departure, counts for in the total. Nowhere counts
-// for 0.
-spec fn share(pond: Int, ponds: Int, amount: Int) -> Int {
-  if 0 <= pond < ponds { amount } else { 0 }
 }

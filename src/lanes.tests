@@ -1,4 +1,5 @@
 import ./exact
+import ./model { Species }
 import ./reserve
 import ./samples { Sketch, newt, pond, trio }
 
@@ -29,12 +30,66 @@ test "a run doesn't depend on its lane or its neighbors" {
   expect simulate(model, 7, 5, 2 * width) == simulate(model, 7, 0, 2 * width + 5)[5..]
 }
 
+test "runs are numbered on from the largest first number" {
+  model = Model(trio(), newt, 1.0)
+  expect simulate(model, 7, 1 << 56, 3) == plain.simulate(model, 7, 1 << 56, 3)
+}
+
 test "the largest ponds are counted to the newt" {
   most = reserve.max_capacity
   model = Model([pond(0.0, 0.0, most, most), pond(9.0, 0.0, most, most - 1)], newt, 2e-6)
   outcomes = simulate(model, 1, 0, width)
   expect outcomes == plain.simulate(model, 1, 0, width)
   expect outcomes.all(outcome => outcome.events > 20)
+}
+
+test "counts are right on both sides of the most that a byte holds" {
+  capacity = each(255, 256, 257, 65_536)
+  ponds = [pond(0.0, 0.0, 3, 1), pond(9.0, 0.0, capacity, capacity - 1), pond(0.0, 9.0, 200, 200)]
+  model = Model(ponds, Species { ..newt, birth: 9.0, death: 0.002 }, 30.0 / F64(capacity))
+  expect simulate(model, 2, 0, width) == plain.simulate(model, 2, 0, width)
+}
+
+test "any number of ponds gives the plain version's runs" {
+  size = each(4, 5, 32, 33, 70)
+  ponds = List.filled_by(size, i => pond(F64(i % 8 * 70), F64(i * 9), 1 + i % 5, i % 2))
+  model = Model(ponds, newt, 1.0)
+  expect simulate(model, 3, 0, width + 9) == plain.simulate(model, 3, 0, width + 9)
+}
+
+test "rates that are losing digits still give the plain version's runs, given time enough" {
+  rate = each(3e-45, 1e-41, 1e-38, 1e-30)
+  ponds = trio() + [pond(9.0, 9.0, 2, 0)]
+  model = Model(ponds, Species { ..newt, birth: 0.0, death: rate, migration: rate }, 1e300)
+  expect simulate(model, 4, 0, 500) == plain.simulate(model, 4, 0, 500)
+}
+
+fn Lanes.counts<n>(self, k: Int, model: Model) -> List<Int> {
+  List.filled_by(model.patches.size, at => Int(@ponds.count(at, k)))
+}
+
+test "after each event every pond is between empty and full, and a move has kept the total" (
+  sketch: Sketch,
+  seed: u64,
+) {
+  model = sketch.model()
+  var lanes = Lanes.new<1>(model)
+  for k in 0..8 { lanes.start(k, model, seed, k) }
+  for _ in 0..20 {
+    before = List.filled_by(9, k => lanes.counts(k, model).sum())
+    var peek = copy lanes
+    peek.find_waits()
+    moving = peek.take_events(model.death, model.years).moving
+    late = lanes.step(model)
+    for k, total in before {
+      counts = lanes.counts(k, model)
+      for at, count in counts { expect 0 <= count <= model.patches[at].capacity }
+
+      is_idle = late != 0 or (lanes.running >> k) & 1 == 0
+      expect (counts.sum() - total).abs() == if is_idle or (moving >> k) & 1 == 1 { 0 } else { 1 }
+      if (late >> k) & 1 == 1 { lanes.mask_out(k, model) }
+    }
+  }
 }
 
 test "runs end in each state as often as the exact equations say" {

@@ -92,7 +92,7 @@ fn apply(patches: [Patch], edit newts: [Int], event: Event) {
   }
 }
 
-spec fn fits(patches: [Patch], newts: [Int]) -> Bool {
+pub spec fn fits(patches: [Patch], newts: [Int]) -> Bool {
   newts.size == patches.size and every pond, count in newts { 0 <= count <= patches[pond].capacity }
 }
 

@@ -1,0 +1,242 @@
+// The ponds of all the lanes: how many newts each holds, and its rate of events.
+//
+// An event changes only a pond or two, so each pond's rate is kept until its count changes. Each
+// `for k in 0..width` is meant to become a few vector instructions, so an `if` in one chooses
+// between values and never skips work. The wrapping operators are there because a vector can't test
+// for overflow cheaply. Counts and ponds' numbers stay far from the end of a u32.
+import ./model { Model }
+
+// Four AVX-512 vectors, or eight of AVX2's. Each stage of an event waits for the one before it, so
+// fewer would leave the processor idle.
+pub const width = 64
+
+pub type Floats = [F32; width]
+pub type Words = [u32; width]
+
+// A count has `n` bytes, which has to be enough for every pond's capacity.
+pub type Ponds<n> {
+  groups: List<Group<n>>,
+  rates: List<F32>,  // at pond * width + lane
+  terms: List<Terms>,
+  pages: List<Page>,
+  death: F32,
+}
+
+// Four ponds. The last group is filled up with ponds that are always empty.
+data Group<n> {
+  starts: [Floats; 4],  // where each pond's rate starts, when they're all laid end to end
+  bytes: [Words; n],    // word b holds byte b of the four counts, with the first pond's lowest
+}
+
+// What a pond's rates depend on. They're worked out in the same order as the plain version's.
+pub data Terms { capacity: F32, fertility: F32, leaving: F32 }
+
+// The terms of 32 ponds, which is as many as one instruction can choose among.
+data Page { capacity: [F32; 32], fertility: [F32; 32], leaving: [F32; 32] }
+
+// The terms of one pond in each lane.
+pub data TermRows { capacity: Floats, fertility: Floats, leaving: Floats }
+
+// One pond in each lane, with its count and its group's.
+pub type Chosen<n> {
+  pub readonly pond: Words,
+  pub readonly count: Words,
+  first_in_group: Words,
+  bytes: [Words; n],
+}
+
+// Rates that are yet to be stored, one for each lane.
+pub data NewRates { at: Words = [0; width], rates: Floats = [0.0; width] }
+
+pub inline fn Terms.birth_rate(self, count: F32) -> F32 { @fertility * (@capacity - count) }
+
+inline fn Terms.pond_rate(self, count: F32, death: F32) -> F32 {
+  count * (@birth_rate(count) + death + @leaving)
+}
+
+pub inline fn TermRows.lane(self, k: Int) -> Terms {
+  Terms { capacity: @capacity[k], fertility: @fertility[k], leaving: @leaving[k] }
+}
+
+// Only a signed number has a quick conversion.
+pub inline fn to_float(count: u32) -> F32 { F32(i32.wrap(count)) }
+
+// Every pond starts out empty.
+pub fn Ponds.new<n>(model: Model) -> Ponds<n> {
+  require model.patches.all(patch => patch.capacity < 1 << (8 * n))
+
+  terms = model.patches.map(patch => Terms {
+    capacity: F32(patch.capacity),
+    fertility: patch.fertility,
+    leaving: patch.leaving,
+  })
+
+  groups = max(terms.size.ceil_div(4), 1)
+  blank = Page { capacity: [0.0; 32], fertility: [0.0; 32], leaving: [0.0; 32] }
+  var pages = List.filled(groups.ceil_div(8), blank)
+  for pond, its in terms {
+    edit page = pages[pond / 32]
+    page.capacity[pond % 32] = its.capacity
+    page.fertility[pond % 32] = its.fertility
+    page.leaving[pond % 32] = its.leaving
+  }
+
+  empty = Group<n> { starts: [[0.0; width]; 4], bytes: [[0; width]; n] }
+  Ponds<n> {
+    groups: List.filled(groups, empty),
+    rates: List.filled(groups * 4 * width, F32(0)),
+    terms,
+    pages,
+    death: model.death,
+  }
+}
+
+pub inline fn Ponds.count<n>(self, pond: Size, k: Int) -> u32 {
+  var count: u32 = 0
+  for b in 0..n {
+    count |= unpack(@groups[pond / 4].bytes[b][k], u32.wrap(pond), b)
+  }
+
+  count
+}
+
+pub inline fn Ponds.set_count<n>(edit self, pond: Size, k: Int, count: u32) {
+  flipped = count ^ @count(pond, k)
+  for b in 0..n {
+    @groups[pond / 4].bytes[b][k] ^= pack<n>(flipped, u32.wrap(pond), b)
+  }
+
+  @rates[pond * width + k] = @terms[pond].pond_rate(to_float(count), @death)
+}
+
+// Lays each lane's rates end to end, notes where each starts, and returns their total.
+pub inline fn Ponds.add_up_rates<n>(edit self) -> Floats {
+  var total = [F32(0); width]
+  for g, edit group in @groups {
+    rates = @rates[g * 4 * width..g * 4 * width + 4 * width]
+    for i in 0..4 {
+      for k in 0..width { group.starts[i][k] = total[k] }
+      for k in 0..width { total[k] += rates[i * width + k] }
+    }
+  }
+
+  total
+}
+
+// Chooses the last pond that starts at or before the target, first by its group and then within it.
+// If the target is below the total then the next pond starts later, so this one has newts.
+pub inline fn Ponds.choose<n>(self, targets: Floats) -> Chosen<n> {
+  var first = [u32(0); width], bytes = copy @groups[0].bytes
+  var second = copy @groups[0].starts[1]
+  var third = copy @groups[0].starts[2]
+  var fourth = copy @groups[0].starts[3]
+  for group in @groups[1..] {
+    for k in 0..width {
+      is_reached = group.starts[0][k] <= targets[k]
+      first[k] = if is_reached { first[k] +% 4 } else { first[k] }
+      second[k] = if is_reached { group.starts[1][k] } else { second[k] }
+      third[k] = if is_reached { group.starts[2][k] } else { third[k] }
+      fourth[k] = if is_reached { group.starts[3][k] } else { fourth[k] }
+      for b in 0..n {
+        bytes[b][k] = if is_reached { group.bytes[b][k] } else { bytes[b][k] }
+      }
+    }
+  }
+
+  var pond = [u32(0); width], count = [u32(0); width]
+  for k in 0..width {
+    pond[k] = if second[k] <= targets[k] { first[k] +% 1 } else { first[k] }
+  }
+
+  for k in 0..width {
+    pond[k] = if third[k] <= targets[k] { pond[k] +% 1 } else { pond[k] }
+  }
+
+  for k in 0..width {
+    pond[k] = if fourth[k] <= targets[k] { pond[k] +% 1 } else { pond[k] }
+  }
+
+  for b in 0..n {
+    for k in 0..width { count[k] |= unpack(bytes[b][k], pond[k], b) }
+  }
+
+  Chosen<n> { pond, count, first_in_group: first, bytes }
+}
+
+pub inline fn Ponds.terms_of<n>(self, ponds: Words) -> TermRows {
+  var capacity = [F32(0); width], fertility = [F32(0); width], leaving = [F32(0); width]
+  first_page = @pages[0]
+  for k in 0..width {
+    at = Int(ponds[k] % 32)
+    capacity[k] = first_page.capacity[at]
+    fertility[k] = first_page.fertility[at]
+    leaving[k] = first_page.leaving[at]
+  }
+
+  var first: u32 = 0
+  for page in @pages[1..] {
+    first +%= 32
+    for k in 0..width {
+      at = Int(ponds[k] % 32)
+      (its_capacity, its_fertility) = (page.capacity[at], page.fertility[at])
+      (its_leaving, is_reached) = (page.leaving[at], ponds[k] >= first)
+      capacity[k] = if is_reached { its_capacity } else { capacity[k] }
+      fertility[k] = if is_reached { its_fertility } else { fertility[k] }
+      leaving[k] = if is_reached { its_leaving } else { leaving[k] }
+    }
+  }
+
+  TermRows { capacity, fertility, leaving }
+}
+
+// Gives each lane's chosen pond a new count. Its rate is out of date until `store_rates` is called.
+pub inline fn Ponds.set_counts<n>(
+  edit self,
+  chosen: Chosen<n>,
+  terms: TermRows,
+  counts: Words,
+  edit new: NewRates,
+) {
+  for k in 0..width { new.at[k] = (chosen.pond[k] *% width) | u32(k) }
+  for k in 0..width {
+    new.rates[k] = terms.lane(k).pond_rate(to_float(counts[k]), @death)
+  }
+
+  var bytes = [[u32(0); width]; n], first: u32 = 0
+  for b in 0..n {
+    for k in 0..width {
+      bytes[b][k] = chosen.bytes[b][k] ^ pack<n>(counts[k] ^ chosen.count[k], chosen.pond[k], b)
+    }
+  }
+
+  for edit group in @groups {
+    for b in 0..n {
+      for k in 0..width {
+        is_chosen = chosen.first_in_group[k] == first
+        group.bytes[b][k] = if is_chosen { bytes[b][k] } else { group.bytes[b][k] }
+      }
+    }
+
+    first +%= 4
+  }
+}
+
+// Stores the rates of 16 lanes. One store for each lane costs less than visiting every pond's row.
+pub inline fn Ponds.store_rates<n>(edit self, new: NewRates, first_lane: Int) {
+  for j in 0..16 {
+    @rates[Int(new.at[first_lane + j])] = new.rates[first_lane + j]
+  }
+}
+
+// Takes byte `b` of a pond's count from its group's word, and moves it to its place in the count.
+inline fn unpack(word: u32, pond: u32, b: Int) -> u32 {
+  ((word >> shift_of(pond)) & 255) <<% (8 * b)
+}
+
+// Moves byte `b` of a count to its place in the group's word. The last has nothing above it.
+inline fn pack<n>(count: u32, pond: u32, b: Int) -> u32 {
+  rest = count >> (8 * b)
+  (if b == n - 1 { rest } else { rest & 255 }) <<% shift_of(pond)
+}
+
+inline fn shift_of(pond: u32) -> Int { Int((pond <<% 3) & 31) }
