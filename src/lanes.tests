@@ -64,6 +64,15 @@ test "rates that are losing digits still give the plain version's runs, given ti
   expect simulate(model, 4, 0, 500) == plain.simulate(model, 4, 0, 500)
 }
 
+test "an empty pond isn't chosen when the target rounds up to the total" {
+  // A search found this run. Its first wait is finite, and its first target is the whole rate.
+  number = 6_438_278
+  species = Species { ..newt, birth: 0.0, death: 1e-41, migration: 0.0 }
+  model = Model([pond(0.0, 0.0, 1, 1), pond(9.0, 0.0, 1, 0)], species, 1e300)
+  [outcome] = simulate(model, 4, number, 1) else panic("one run was asked for")
+  expect outcome.events == 1 and outcome == plain.run(model, 4, number)
+}
+
 fn Lanes.counts<n>(self, k: Int, model: Model) -> List<Int> {
   List.filled_by(model.patches.size, at => Int(@ponds.count(at, k)))
 }
