@@ -41,7 +41,7 @@ type Lanes<n> {
 
   // What the stages of a step pass to each other.
   total_rates: Floats = [0.0; width],
-  waits: Floats = [0.0; width],
+  waits: Floats = [0.0; width],  // negative, like the logarithms
   sources: Words = [0; width],
   route_bits: Words = [0; width],
   new_rates: NewRates = NewRates {},
@@ -152,7 +152,7 @@ simd fn Lanes.find_waits<n>(edit self) {
   hint.no_inline()
   totals = @ponds.add_up_rates()
   for k in 0..width { @total_rates[k] = totals[k] }
-  for k in 0..width { @waits[k] = -@draws.wait[k] / totals[k] }
+  for k in 0..width { @waits[k] = @draws.wait[k] / totals[k] }
 }
 
 // Chooses each lane's pond and what happens there, and moves its clock on. A newt that sets out is
@@ -182,7 +182,7 @@ simd fn Lanes.take_events<n>(edit self, death: F32, years: F64) -> Choices {
 
   // The clocks come last, when the divisions that they wait for are long done.
   var times = [0.0; width]
-  for k in 0..width { times[k] = @clock[k] + F64(@waits[k]) }
+  for k in 0..width { times[k] = @clock[k] - F64(@waits[k]) }
   if is_any_after(times, years) {
     hint.cold_path()
     return Choices { late: masks.bitmask_x64(k => times[k] > years), moving: 0 }
@@ -247,7 +247,13 @@ inline fn Draws.draw(edit self, first_lane: Int) {
 
 simd fn Draws.take_logarithms(edit self) {
   hint.no_inline()
-  for k in 0..width { @wait[k] = @wait[k].ln() }
+  for k in 0..width {
+    // Every fraction passes this test. `ln` makes the same one, so the compiler can drop its code
+    // for the numbers that fail, which is a quarter of it.
+    fraction = @wait[k]
+    is_normal = fraction >= F32.smallest_normal() and fraction < F32.infinity()
+    @wait[k] = if is_normal { fraction.ln() } else { 0.0 }
+  }
 }
 
 // Puts each newt that set out in its new pond, or back home if that one's full. Most events aren't

@@ -37,5 +37,6 @@ pub inline fn Stream.next(edit self) -> u32 {
 pub inline fn to_fraction(bits: u32) -> F32 {
   claim 0.0 < result < 1.0
 
-  (F32(i32(bits >> 9)) + 0.5) * (1.0 / 8_388_608.0)
+  // This makes a step from 1 up to 2, and takes away half a step less than 1, which is exact.
+  F32.from_bits((bits >> 9) | 0x3f80_0000) - (1.0 - 0.5 / 8_388_608.0)
 }

@@ -5,6 +5,12 @@ test "the generator gives xoshiro128++'s reference outputs" {
   }
 }
 
+test "every fraction is the middle of its step" {
+  for step in 0..1 << 23 {
+    expect F64(to_fraction(u32(step) << 9)) == (F64(step) + 0.5) / 8_388_608.0
+  }
+}
+
 test "fractions are as far from 0 as from 1" (bits: u32) {
   expect to_fraction(bits) + to_fraction(~bits) == 1.0
 }
