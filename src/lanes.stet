@@ -171,7 +171,7 @@ simd fn Lanes.take_events<n>(edit self, death: F32, years: F64) -> Choices {
 
   for k in 0..width { staying[k] = birth[k] + death }
   for k in 0..width { choice[k] = @draws.kind[k] * (staying[k] + terms.leaving[k]) }
-  moving = masks.bitmask_x64(k => choice[k] >= staying[k]) & @running
+  moving = lanes_at_least(choice, staying) & @running
 
   // A full pond's birth rate is 0, so it never has a birth.
   var counts = [u32(0); width]
@@ -192,6 +192,17 @@ simd fn Lanes.take_events<n>(edit self, death: F32, years: F64) -> Choices {
   for k in 0..width { @sources[k] = chosen.pond[k] }
   @ponds.set_counts(chosen, terms, counts, edit @new_rates)
   Choices { late: 0, moving }
+}
+
+// Four masks of 16 bits take far fewer instructions than one of 64.
+inline fn lanes_at_least(values: Floats, limits: Floats) -> u64 {
+  var lanes: u64 = 0
+  for part in 0..width / 16 {
+    first = part * 16
+    lanes |= u64(masks.bitmask_x16(j => values[first + j] >= limits[first + j])) << first
+  }
+
+  lanes
 }
 
 inline fn is_any_after(times: [F64; width], years: F64) -> Bool {

@@ -230,13 +230,14 @@ pub inline fn Ponds.store_rates<n>(edit self, new: NewRates, first_lane: Int) {
 
 // Takes byte `b` of a pond's count from its group's word, and moves it to its place in the count.
 inline fn unpack(word: u32, pond: u32, b: Int) -> u32 {
-  ((word >> shift_of(pond)) & 255) <<% (8 * b)
+  (word.rotate_right(turn_of(pond)) & 255) <<% (8 * b)
 }
 
 // Moves byte `b` of a count to its place in the group's word. The last has nothing above it.
 inline fn pack<n>(count: u32, pond: u32, b: Int) -> u32 {
   rest = count >> (8 * b)
-  (if b == n - 1 { rest } else { rest & 255 }) <<% shift_of(pond)
+  (if b == n - 1 { rest } else { rest & 255 }).rotate_left(turn_of(pond))
 }
 
-inline fn shift_of(pond: u32) -> Int { Int((pond <<% 3) & 31) }
+// Each whole group is a full turn of the word, so only the pond's place in its own group counts.
+inline fn turn_of(pond: u32) -> Int { Int(pond <<% 3) }
