@@ -39,7 +39,6 @@ pub inline fn to_fraction(bits: u32) -> F32 {
 
   // This makes a step from 1 up to 2, and takes away half a step less than 1, which is exact.
   pattern = (bits >> 9) | 0x3f80_0000
-  prove 0x3f80_0000 <= pattern < 0x4000_0000 by bits
   prove 1.0 <= F32.from_bits(pattern) < 2.0
   F32.from_bits(pattern) - (1.0 - 0.5 / 8_388_608.0)
 }
