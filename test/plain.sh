@@ -12,6 +12,9 @@ reserve="$(dirname "$0")/../examples/fenwick.csv"
 "$PROGRAM" "$reserve" --check --runs 70 --birth 1e-44 --migration 1e-40 --range 1 > /dev/null
 "$PROGRAM" "$reserve" --check --runs 70 --birth 1e6 --migration 5 --range 1e9 --years 0.1 > /dev/null
 
+# More ponds than one instruction can choose among, each with a count that fits in a byte.
+"$PROGRAM" "$(dirname "$0")/../examples/scattered.csv" --check --runs 70 --years 5 > /dev/null
+
 # More ponds than there are lanes, and the largest pond.
 awk 'BEGIN {
   print "kind,name,x,y,capacity,newts"
