@@ -66,18 +66,29 @@ Each newt in a pond that holds `n` newts has these rates, for a year:
 No newt dies on the way, and one that finds the other pond full goes home. A pond on its own settles
 near `capacity × (1 − death / birth)`, until bad luck empties it.
 
-Runs use Gillespie's direct method. src/plain.stet does one at a time. src/lanes.stet does 32 side by
-side in vectors, each with its own clock and random stream, and every core does that at once. On four
-cores with AVX-512, the example's 57 million events take 0.1 s. An event takes about 5 ns on one
-core, 11 ns with only AVX2, and 65 ns in the plain version.
+## How it runs
+Runs use Gillespie's direct method. src/plain.stet does one at a time. src/lanes.stet does 64 side by
+side in vectors, each with its own clock and random stream, and every core does that at once. Vectors
+add up the rates, choose the pond and what happens there, work out its new rate and advance the
+clocks. The few newts that move are then placed one by one, from a table of where each random number
+leads (src/routes.stet). A pond's rate is kept until its count changes (src/ponds.stet).
+
+slow/studies.sh times two studies. These times are for four cores, and memory peaks at 2.6 MB.
+
+| Study | Events | AVX-512 | AVX2 |
+|-|-|-|-|
+| examples/fenwick.csv, `--dig 2 --runs 10000` | 4.0 billion | 3.2 s | 6.6 s |
+| examples/scattered.csv (40 ponds, 30 sites), `--runs 2000` | 670 million | 0.9 s | 2.0 s |
 
 ## What's proved, and what's tested
-**Proved,** of both the vector code and the plain version:
+**Proved,** of the plain version alone:
 - No pond ever holds a negative number of newts, or more than its capacity.
 - Carrying out a move from one pond to another never changes the total. That the right event is
   chosen is only tested.
 
 **Only tested:**
+- The vector code, which makes the reports, keeps those two rules. They're checked after each of the
+  first events of runs in generated reserves.
 - Each vector run ends exactly as the plain one does, with the same newts in each pond, the same
   number of events and the same clock. That's tried on generated reserves, and on every run of the
   example in the built program. `--check` makes that comparison for your own reserve and processor.
@@ -85,5 +96,6 @@ core, 11 ns with only AVX2, and 65 ns in the plain version.
   which are worked out separately.
 - The intervals match published figures, every estimate is printed with one, and close options get
   overlapping ranks.
-- A seed gives the same report on one core as on several.
+- A seed gives the same report on one core as on several, and the same as before the program was
+  tuned.
 - Bad files and settings are refused.

@@ -4,7 +4,7 @@
 set -eu
 reserve="$(dirname "$0")/../examples/fenwick.csv"
 
-# An optimized build takes a tenth of a second. The limits leave room for a development build.
+# An optimized build takes under a tenth of a second. The limits leave room for a development build.
 timeout 30 "$PROGRAM" "$reserve" > report
 cat report
 grep -Eq '^1,000 runs for each option, [3-9],[0-9]{3} events in an average run' report
