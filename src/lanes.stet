@@ -3,7 +3,6 @@
 // Each `for k in 0..width` is meant to become a few vector instructions, so an `if` in one chooses
 // between values and never skips work. A long calculation is split into a loop for each operation,
 // so that one vector's work fills the time that another spends waiting.
-import hint
 import masks
 import ./model { Model, Outcome }
 import ./plain
@@ -135,7 +134,8 @@ fn Lanes.outcome<n>(self, k: Int, model: Model) -> Outcome? {
 // Takes an event in every running lane, and returns 0. But if some runs have ended, it takes none
 // and returns their lanes.
 //
-// This order of the stages is the fastest that was found, and each is faster for not being inlined.
+// This order of the stages is the fastest that was found. This isn't a `simd fn`, so they aren't
+// inlined into it, which would spill registers.
 inline fn Lanes.step<n>(edit self, model: Model) -> u64 {
   @find_waits()
   choices = @take_events(model.death, min(model.years, horizon))
@@ -149,7 +149,6 @@ inline fn Lanes.step<n>(edit self, model: Model) -> u64 {
 }
 
 simd fn Lanes.find_waits<n>(edit self) {
-  hint.no_inline()
   totals = @ponds.add_up_rates()
   for k in 0..width { @total_rates[k] = totals[k] }
   for k in 0..width { @waits[k] = @draws.wait[k] / totals[k] }
@@ -158,7 +157,6 @@ simd fn Lanes.find_waits<n>(edit self) {
 // Chooses each lane's pond and what happens there, and moves its clock on. A newt that sets out is
 // taken from its pond here, and `finish_moves` puts it in another.
 simd fn Lanes.take_events<n>(edit self, death: F32, years: F64) -> Choices {
-  hint.no_inline()
   var targets = [F32(0); width]
   for k in 0..width { targets[k] = @draws.pond[k] * @total_rates[k] }
   chosen = @ponds.choose(targets)
@@ -184,7 +182,6 @@ simd fn Lanes.take_events<n>(edit self, death: F32, years: F64) -> Choices {
   var times = [0.0; width]
   for k in 0..width { times[k] = @clock[k] - F64(@waits[k]) }
   if is_any_after(times, years) {
-    hint.cold_path()
     return Choices { late: masks.bitmask_x64(k => times[k] > years), moving: 0 }
   }
 
@@ -223,7 +220,6 @@ inline fn is_any_after(times: [F64; width], years: F64) -> Bool {
 
 // The two jobs use different parts of the processor, so they overlap if they take short turns.
 simd fn Lanes.draw_and_store_rates<n>(edit self) {
-  hint.no_inline()
   for k in 0..width { @route_bits[k] = @draws.route[k] }
   for part in 0..width / 16 {
     @draws.draw(part * 16)
@@ -257,7 +253,6 @@ inline fn Draws.draw(edit self, first_lane: Int) {
 }
 
 simd fn Draws.take_logarithms(edit self) {
-  hint.no_inline()
   for k in 0..width {
     // Every fraction passes this test. `ln` makes the same one, so the compiler can drop its code
     // for the numbers that fail, which is a quarter of it.
@@ -270,7 +265,6 @@ simd fn Draws.take_logarithms(edit self) {
 // Puts each newt that set out in its new pond, or back home if that one's full. Most events aren't
 // moves, so this visits only the lanes that need it.
 simd fn Lanes.finish_moves<n>(edit self, model: Model, moving: u64) {
-  hint.no_inline()
   var left = moving
   while left != 0 {
     k = masks.first_set_bit(left)
@@ -281,7 +275,6 @@ simd fn Lanes.finish_moves<n>(edit self, model: Model, moving: u64) {
     if count < model.patches[to].capacity {
       @ponds.set_count(to, k, count + 1)
     } else {
-      hint.cold_path()
       @ponds.set_count(from, k, @ponds.count(from, k) + 1)
     }
   }

@@ -2,7 +2,6 @@
 //
 // A larger random number never chooses an earlier pond. So if the lowest and the highest of a band
 // of numbers choose the same one, then so does the whole band, and that can be looked up.
-import hint
 import ./model { Model }
 import ./stream { to_fraction }
 
@@ -39,12 +38,10 @@ pub inline fn Routes.destination(self, model: Model, from: Size, bits: u32) -> S
   chosen = @bands[Int(bits >> 24)]
   if chosen != unsure { return chosen }
 
-  hint.cold_path()
   @search(model, from, bits)
 }
 
 fn Routes.search(self, model: Model, from: Size, bits: u32) -> Size {
-  hint.no_inline()
   var walk = copy @walks[Int(bits >> 28)]
   walk.go_on(model, from, bits)
   walk.chosen
