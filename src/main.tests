@@ -1,5 +1,11 @@
 // These tests run the real main on a simulated machine.
+import runtime
+import sim
+import tasks
 import server/scenarios { CommandResult, run_command, start_command }
+import ./model { Model, Outcome }
+import ./plain
+import ./study { Reference }
 
 const pair = """
   kind,name,x,y,capacity,newts
@@ -49,6 +55,43 @@ test "checking the runs changes nothing in the report" with scenarios {
   with_tool(() => {
     expect run_command("pair.csv --runs 40 --check") == run_command("pair.csv --runs 40")
   })
+}
+
+type Slip = newts | events | clock
+
+// Differs from the plain version as little as it can, in one run of each option that digs a pond.
+type FaultyVersion { slip: Slip, number: Int }
+
+FaultyVersion is Reference {
+  fn run(self, model: Model, seed: u64, number: Int) -> Outcome {
+    var outcome = plain.run(model, seed, number)
+    if number != @number or model.patches.size == 1 { return outcome }
+    match @slip {
+      :newts => outcome.newts[1] += 1
+      :events => outcome.events += 1
+      :clock => outcome.last_event = F64.from_bits(outcome.last_event.bits() + 1)
+    }
+
+    outcome
+  }
+}
+
+// A panic in main itself would fail the test, so this reports it as the runtime would.
+fn contained_main() -> u8 {
+  tasks.isolated(() => main()) catch _ { io.report(101, "{runtime.last_stop()?.message else ""}") }
+}
+
+test "--check stops at a run that differs, and prints no report" with scenarios {
+  sim.allow_panics(1)
+  with Reference = FaultyVersion { slip: each(Slip.all), number: each(0, 299) } {
+    files: [(Str, [u8])] = [("pair.csv", pair)]
+    scenarios.run(contained_main, autostart: false, files: files, () => {
+      expect run_command("pair.csv --runs 300 --years 1").exit_code == 0
+      result = run_command("pair.csv --runs 300 --years 1 --check")
+      expect result.exit_code == 101 and result.stdout == ""
+      expect result.stderr.contains("a run differs from the plain version's")
+    })
+  }
 }
 
 test "a bad file is refused" with scenarios {

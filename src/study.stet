@@ -3,7 +3,7 @@ import parallel
 import random
 import ./estimate { Runs, Tally }
 import ./lanes
-import ./model { Model, Species, Years }
+import ./model { Model, Outcome, Species, Years }
 import ./plain
 import ./reserve { Pond, Reserve }
 
@@ -28,6 +28,19 @@ pub data Settings {
 
 // What became of one option. No sites means digging nothing.
 pub data Finding { sites: List<Text>, tally: Tally, events: Int }
+
+// What a checked run is compared with. It's a port so that a test can supply a run that differs.
+pub port Reference {
+  run(model: Model, seed: u64, number: Int) pure -> Outcome
+}
+
+pub type PlainVersion {}
+
+pub PlainVersion is Reference {
+  fn run(self, model: Model, seed: u64, number: Int) -> Outcome { plain.run(model, seed, number) }
+}
+
+default Reference = PlainVersion {}
 
 data Totals { survived: Int = 0, events: Int = 0 }
 
@@ -76,7 +89,7 @@ fn try_option(
     (edit sum, batch) => {
       first = batch * size
       lanes.each_run(model, seed, first, min(size, settings.runs - first), (number, outcome) => {
-        if settings.is_checked and outcome != plain.run(model, seed, number) {
+        if settings.is_checked and outcome != Reference.run(model, seed, number) {
           panic("a run differs from the plain version's")
         }
 
