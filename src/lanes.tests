@@ -77,18 +77,17 @@ fn Lanes.counts<n>(self, k: Int, model: Model) -> List<Int> {
   List.filled_by(model.patches.size, at => Int(@ponds.count(at, k)))
 }
 
-test "after each event every pond is between empty and full, and a move has kept the total" (
-  sketch: Sketch,
-  seed: u64,
-) {
-  model = sketch.model()
-  var lanes = Lanes.new<1>(model)
-  for k in 0..8 { lanes.start(k, model, seed, k) }
+// Tries the first events of `runs` lanes and one that's masked out, and returns how many were
+// moves.
+fn expect_rules_kept<n>(model: Model, seed: u64, runs: Int) -> Int {
+  var lanes = Lanes.new<n>(model), moves = 0
+  for k in 0..runs { lanes.start(k, model, seed, k) }
   for _ in 0..20 {
-    before = List.filled_by(9, k => lanes.counts(k, model).sum())
+    before = List.filled_by(min(runs + 1, width), k => lanes.counts(k, model).sum())
     var peek = copy lanes
     peek.find_waits()
     moving = peek.take_events(model.death, model.years).moving
+    moves += moving.count_ones()
     late = lanes.step(model)
     for k, total in before {
       counts = lanes.counts(k, model)
@@ -99,6 +98,38 @@ test "after each event every pond is between empty and full, and a move has kept
       if (late >> k) & 1 == 1 { lanes.mask_out(k, model) }
     }
   }
+
+  moves
+}
+
+test "after each event every pond is between empty and full, and a move has kept the total" (
+  sketch: Sketch,
+  seed: u64,
+) {
+  _ = expect_rules_kept<1>(sketch.model(), seed, 8)
+  _ = expect_rules_kept<4>(sketch.model(), seed, 8)
+}
+
+// Ponds that are empty, full, or a newt from either, so that counts carry between bytes.
+fn crowded_reserve(size: Int, capacity: reserve.Capacity) -> Model {
+  ponds = List.filled_by(size, i => {
+    pond(F64(i % 8 * 70), F64(i * 9), capacity, [capacity, 0, capacity - 1, 1, capacity][i % 5])
+  })
+
+  // The few free places have as many births as there are deaths.
+  Model(ponds, Species { ..newt, birth: 0.7 * F64(min(capacity, 1_000_000)) }, 50.0)
+}
+
+test "those rules hold in every lane, for large ponds and for many of them" {
+  (size, capacity) = (each(3, 33, 70), each(2, 255, 256, 65_536, reserve.max_capacity))
+  model = crowded_reserve(size, capacity)
+  moves = if capacity < 256 {
+    expect_rules_kept<1>(model, 5, width)
+  } else {
+    expect_rules_kept<4>(model, 5, width)
+  }
+
+  expect moves > 0
 }
 
 test "runs end in each state as often as the exact equations say" {

@@ -22,3 +22,14 @@ awk 'BEGIN {
   print "site,lake,0,0,16777216,"
 }' > many.csv
 "$PROGRAM" many.csv --check --runs 70 --years 2 > /dev/null
+
+# Counts that carry into their second, third and fourth bytes, in more ponds than fit in one page.
+for capacity in 256 65536 16777216; do
+  awk -v most=$capacity 'BEGIN {
+    print "kind,name,x,y,capacity,newts"
+    for (i = 0; i < 37; i++) print "pond,p" i "," i % 7 * 90 "," i * 7 "," most "," most - i % 2
+    print "site,new,0,0," most ","
+  }' > large.csv
+  years=$(awk -v most=$capacity 'BEGIN { print 10 / most }')
+  "$PROGRAM" large.csv --check --runs 70 --birth 1e6 --years "$years" > /dev/null
+done
