@@ -8,6 +8,7 @@ import ./model { Model, Outcome }
 import ./plain
 import ./ponds { Floats, NewRates, Ponds, Words, to_float, width }
 import ./routes { Routes }
+import ./rules
 import ./stream { Stream }
 
 // A fraction of a total rate is less than the total, as Ponds.choose needs, unless the total is so
@@ -52,7 +53,7 @@ data Choices { late: u64, moving: u64 }
 // Returns the outcomes of `count` of a seed's runs, starting with number `first`.
 pub fn simulate(model: Model, seed: u64, first: Size, count: Size) -> List<Outcome> {
   tested claim same as plain.simulate
-  tested claim every outcome in result { plain.fits(model.patches, outcome.newts) }
+  tested claim every outcome in result { rules.fits(model.patches, outcome.newts) }
 
   var outcomes = List.filled(count, Outcome { newts: [], events: 0, last_event: 0.0 })
   each_run(model, seed, first, count, (number, outcome) => { outcomes[number - first] = outcome })

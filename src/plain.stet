@@ -1,5 +1,6 @@
 // Gillespie's direct method, one run at a time. This says what a run is.
 import ./model { Model, Outcome, Patch, waiting_time }
+import ./rules { State, fits }
 import ./stream { Stream }
 
 type Event = birth(pond: Size) | death(pond: Size) | move(from: Size, to: Size)
@@ -11,31 +12,70 @@ pub fn simulate(model: Model, seed: u64, first: Size, count: Size) -> List<Outco
 
 pub fn run(model: Model, seed: u64, number: Int) -> Outcome {
   claim fits(model.patches, result.newts)
+  claim rules.accounts_for_newts(model, result.newts)
+  claim rules.ends_as(model, Stream(seed, number), result)
 
   var stream = Stream(seed, number)
   var newts = model.patches.map(patch => Int(patch.newts)), events = 0, clock = 0.0
+  spec start = stream
+  proof unfold rules.state_after(model, start, 0)
   loop {
+    spec state = State { newts, numbers: rules.draw(stream), clock, events }
+
+    invariant fits(model.patches, newts) and events >= 0
+    invariant identical(state, rules.state_after(model, start, events))
+
+    spec before = state
     var total_rate = F32(0)
-    for pond, patch in model.patches { total_rate += pond_rate(model, patch, newts[pond]) }
+    for pond, patch in model.patches {
+      invariant identical(total_rate, rules.rate_before(model, newts, pond))
+
+      total_rate += pond_rate(model, patch, newts[pond])
+    }
+
+    proof unfold rules.draw(stream)
     next_time = clock + waiting_time(total_rate, stream.fraction())
+    prove identical(next_time, before.next_time(model))
     if next_time > model.years { break }
 
     event = choose_event(model, newts, total_rate, edit stream)
     apply(model.patches, edit newts, event)
+    prove newts == before.next_newts(model) by { unfold before.next_newts(model) }
+    proof unfold rules.state_after(model, start, events + 1)
     events += 1
     clock = next_time
   }
 
+  proof rules.newts_are_accounted_for(model, start, events)
   Outcome { newts, events, last_event: clock }
 }
 
 fn pond_rate(model: Model, patch: Patch, newts: Int) -> F32 {
+  proved require 0 <= newts <= patch.capacity
+  claim identical(result, rules.pond_rate(patch, model.death, newts))
+
   F32(newts) * (patch.birth_rate(F32(newts)) + model.death + patch.leaving)
 }
 
 // Always draws three numbers: for the pond, for what happens there, and for where a newt goes.
 fn choose_event(model: Model, newts: [Int], total_rate: F32, edit stream: Stream) -> Event {
+  proved require fits(model.patches, newts)
+  spec picks = rules.pick(old stream)
+  spec source = rules.pond_at(model, newts, picks.pond * total_rate, newts.size)
   claim is_possible(result, newts)
+  claim stream == picks.rest
+
+  // A newt that sets out becomes a move, and nothing else does.
+  claim source >= 0
+    and match rules.kind_of(model.patches[source], model.death, newts[source], picks.kind) {
+      :birth => result is :birth(pond) and pond == source
+      :death => result is :death(pond) and pond == source
+      :move => result is :move(from, to)
+        and from == source
+        and to == rules.destination(model, source, picks.route)
+    }
+
+  proof unfold rules.pick(stream)
 
   pond = choose_pond(model, newts, stream.fraction() * total_rate)
   patch = model.patches[pond]
@@ -50,10 +90,15 @@ fn choose_event(model: Model, newts: [Int], total_rate: F32, edit stream: Stream
 // The ponds' rates are laid end to end, and the last pond to start at or before `target` is chosen.
 // Empty ponds are passed over by their count and not by their rate, so no rounding can choose one.
 fn choose_pond(model: Model, newts: [Int], target: F32) -> Size {
+  proved require fits(model.patches, newts)
   claim result < newts.size and newts[result] > 0
+  claim result == rules.pond_at(model, newts, target, newts.size)
 
   var chosen: Size? = none, start = F32(0)
   for pond, patch in model.patches {
+    invariant identical(start, rules.rate_before(model, newts, pond))
+    invariant rules.pond_at(model, newts, target, pond) == (chosen.map(at => Int(at)) else -1)
+
     if newts[pond] > 0 and start <= target { chosen = pond }
     start += pond_rate(model, patch, newts[pond])
   }
@@ -64,10 +109,14 @@ fn choose_pond(model: Model, newts: [Int], target: F32) -> Size {
 // Returns `from` if there's no other pond.
 pub fn choose_destination(model: Model, from: Size, target: F32) -> Size {
   claim result < model.patches.size
+  claim result == rules.route_at(model, from, target, model.patches.size)
 
   home = model.patches[from].place
   var chosen = from, start = F32(0)
   for to, patch in model.patches {
+    invariant identical(start, rules.leaving_before(model, from, to))
+    invariant chosen == rules.route_at(model, from, target, to)
+
     if to == from { continue }
     if start <= target { chosen = to }
     start += model.move_rate(home, patch.place)
@@ -79,6 +128,13 @@ pub fn choose_destination(model: Model, from: Size, target: F32) -> Size {
 fn apply(patches: [Patch], edit newts: [Int], event: Event) {
   proved require fits(patches, newts) and is_possible(event, newts)
   claim fits(patches, newts)
+  claim newts == match event {
+    :birth(pond) =>
+      (old newts).with_item_at(pond, min((old newts)[pond] + 1, patches[pond].capacity))
+    :death(pond) => (old newts).with_item_at(pond, (old newts)[pond] - 1)
+    :move(from, to) => rules.moved(patches, old newts, from, to)
+  }
+
   claim if event is :move(_, _) { newts.sum() == (old newts).sum() }
 
   match event {
@@ -92,13 +148,10 @@ fn apply(patches: [Patch], edit newts: [Int], event: Event) {
   }
 }
 
-pub spec fn fits(patches: [Patch], newts: [Int]) -> Bool {
-  newts.size == patches.size and every pond, count in newts { 0 <= count <= patches[pond].capacity }
-}
-
 // Nothing happens without a newt for it to happen to.
 spec fn is_possible(event: Event, newts: [Int]) -> Bool {
   match event {
-    :birth(pond) | :death(pond) | :move(pond, _) => pond < newts.size and newts[pond] > 0
+    :birth(pond) | :death(pond) => pond < newts.size and newts[pond] > 0
+    :move(from, to) => from < newts.size and newts[from] > 0 and to < newts.size
   }
 }
