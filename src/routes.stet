@@ -2,7 +2,10 @@
 //
 // A larger random number never chooses an earlier pond. So if the lowest and the highest of a band
 // of numbers choose the same one, then so does the whole band, and that can be looked up.
-import ./model { Model }
+part proofs/routes
+
+import ./model { Model, Place }
+import ./rules
 import ./stream { to_fraction }
 
 // Marks a band that's shared between ponds, or whose pond's number doesn't fit in a byte.
@@ -18,15 +21,35 @@ pub type Routes {
 data Walk { chosen: Size, next: Size, start: F32 }
 
 pub fn Routes.new(model: Model, from: Size) -> Routes {
+  proved require from < model.patches.size
+  claim result.lead_from(model, from)
+
   var walk = Walk { chosen: from, next: 0, start: 0.0 }
   var routes = Routes { bands: [unsure; 256], walks: [walk; 16] }
   for band in 0..256 {
+    invariant if band < 256 { walk.suits(model, from, lowest_in(band, 24)) }
+    invariant every b in 0..256 { is_band_right(model, from, b, routes.bands[b]) }
+    invariant every w in 0..16 { routes.walks[w].suits(model, from, lowest_in(w, 28)) }
+
     lowest = u32(band) << 24
+    prove lowest == lowest_in(band, 24)
+    prove if band % 16 == 0 { lowest == lowest_in(band / 16, 28) }
     walk.go_on(model, from, lowest)
     if band % 16 == 0 { routes.walks[band / 16] = walk }
 
     chosen = walk.chosen
+    spec low = walk
+    prove (lowest | 0xff_ffff) == lowest + 0xff_ffff
+    proof suits_higher(walk, model, from, lowest, lowest | 0xff_ffff)
     walk.go_on(model, from, lowest | 0xff_ffff)
+    proof if walk.chosen == chosen and chosen < unsure {
+      band_is_right(low, walk, model, from, band)
+    }
+
+    proof if band < 255 {
+      suits_higher(walk, model, from, lowest | 0xff_ffff, lowest_in(band + 1, 24))
+    }
+
     if walk.chosen == chosen and chosen < unsure { routes.bands[band] = u8(chosen) }
   }
 
@@ -35,6 +58,11 @@ pub fn Routes.new(model: Model, from: Size) -> Routes {
 
 // Returns the pond that a stream's next 32 bits choose, or `from` if there's no other pond.
 pub inline fn Routes.destination(self, model: Model, from: Size, bits: u32) -> Size {
+  proved require @lead_from(model, from)
+  claim result < model.patches.size
+  claim result == rules.destination(model, from, bits)
+
+  proof unfold is_band_right(model, from, Int(bits >> 24), @bands[Int(bits >> 24)])
   chosen = @bands[Int(bits >> 24)]
   if chosen != unsure { return chosen }
 
@@ -42,16 +70,25 @@ pub inline fn Routes.destination(self, model: Model, from: Size, bits: u32) -> S
 }
 
 fn Routes.search(self, model: Model, from: Size, bits: u32) -> Size {
+  proved require @lead_from(model, from)
+  claim result == rules.destination(model, from, bits)
+
   var walk = copy @walks[Int(bits >> 28)]
+  proof suits_higher(walk, model, from, lowest_in(Int(bits >> 28), 28), bits)
   walk.go_on(model, from, bits)
+  proof ends_at_destination(walk, model, from, bits)
   walk.chosen
 }
 
-// The bits can't be lower than they were for this walk's last call.
 inline fn Walk.go_on(edit self, model: Model, from: Size, bits: u32) {
+  proved require @suits(model, from, bits)
+  claim @suits(model, from, bits) and @has_ended(model, from, bits)
+
   home = model.patches[from]
   target = to_fraction(bits) * home.leaving
   while @next < model.patches.size and @start <= target {
+    invariant @suits(model, from, bits)
+
     if @next != from {
       @chosen = @next
       @start += model.move_rate(home.place, model.patches[@next].place)
@@ -59,4 +96,13 @@ inline fn Walk.go_on(edit self, model: Model, from: Size, bits: u32) {
 
     @next += 1
   }
+}
+
+// These are the routes from that pond.
+pub spec fn Routes.lead_from(self, model: Model, from: Int) -> Bool {
+  opaque
+
+  0 <= from < model.patches.size
+    and (every band in 0..256 { is_band_right(model, from, band, @bands[band]) })
+    and every top in 0..16 { @walks[top].suits(model, from, lowest_in(top, 28)) }
 }
