@@ -20,12 +20,15 @@ pub data Species {
 // the fast version's searches rely on. The top is beyond what any reserve could add up to.
 pub type Intensity = F32 where 0.0 <= it <= 1e20
 
+// This is multiplied by a capacity and then by a count, so it needs a lower top to stay finite.
+pub type Fertility = F32 where 0.0 <= it <= 1e6
+
 // A pond as the simulation sees it.
 pub data Patch {
   capacity: Capacity,
   newts: Newts,  // at the start
   place: Place,
-  fertility: Intensity,  // a newt's birth rate for each free place in the pond
+  fertility: Fertility,  // a newt's birth rate for each free place in the pond
   leaving: Intensity,    // a newt's rate of setting out, for all other ponds together
 } where newts <= capacity
 

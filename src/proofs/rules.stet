@@ -3,7 +3,7 @@ part of rules
 
 pub proof fn birth_rate_is_bounded(patch: Patch, count: Int) {
   require 0 <= count <= patch.capacity
-  claim 0.0 <= patch.birth_rate(F32(count)) <= 1e28
+  claim 0.0 <= patch.birth_rate(F32(count)) <= 1e14
   claim if count == patch.capacity or patch.fertility == 0.0 { patch.birth_rate(F32(count)) == 0.0 }
 
   prove F32(count) <= F32(patch.capacity)
@@ -39,5 +39,97 @@ pub proof fn newts_are_accounted_for(model: Model, stream: Stream, events: Int) 
     if pond >= 0 {
       kind_has_a_rate(model.patches[pond], model.death, state.newts[pond], state.numbers.picks.kind)
     }
+  }
+}
+
+pub proof fn pond_rate_is_bounded(patch: Patch, death: Intensity, count: Int) {
+  claim 0.0 <= pond_rate(patch, death, count) <= 1e29
+  claim if count == 0 { pond_rate(patch, death, count) == 0.0 }
+
+  unfold pond_rate(patch, death, count)
+  if 0 <= count <= patch.capacity {
+    birth_rate_is_bounded(patch, count)
+    prove 0.0 <= patch.birth_rate(F32(count)) + death + patch.leaving <= 1e21
+  }
+}
+
+// A sum of rates. It's never -0, and it's never infinite, since a large one swallows what's added.
+pub spec fn is_total(sum: F32) -> Bool { identical(sum, F32(0)) or 0.0 < sum <= 1e37 }
+
+proof fn adding_keeps_total(sum: F32, rate: F32) {
+  require is_total(sum), 0.0 <= rate <= 1e29
+  claim is_total(sum + rate) and sum + rate >= sum
+  claim if rate == 0.0 { identical(sum + rate, sum) }
+
+  prove sum + rate <= 1e37
+}
+
+pub proof fn starts_rise(model: Model, newts: [Int], low: Int, high: Int) {
+  require 0 <= low <= high
+  claim is_total(rate_before(model, newts, high))
+  claim rate_before(model, newts, low) <= rate_before(model, newts, high)
+  claim if low >= newts.size {
+    identical(rate_before(model, newts, low), rate_before(model, newts, high))
+  }
+
+  decreases high
+
+  if high > 0 {
+    starts_rise(model, newts, min(low, high - 1), high - 1)
+    if high <= min(model.patches.size, newts.size) {
+      spec rate = pond_rate(model.patches[high - 1], model.death, newts[high - 1])
+      pond_rate_is_bounded(model.patches[high - 1], model.death, newts[high - 1])
+      adding_keeps_total(rate_before(model, newts, high - 1), rate)
+    }
+  }
+}
+
+// A pond's rate, which is 0 beyond the last pond.
+pub spec fn rate_of(model: Model, pond: Int, count: Int) -> F32 {
+  if 0 <= pond < model.patches.size {
+    pond_rate(model.patches[pond], model.death, count)
+  } else {
+    0.0
+  }
+}
+
+// It makes no difference which sign a rate of 0 has.
+pub proof fn next_start(model: Model, newts: [Int], pond: Int, rate: F32) {
+  require newts.size == model.patches.size, pond >= 0
+  require rate == rate_of(model, pond, newts.get(pond) else 0)
+  claim identical(rate_before(model, newts, pond) + rate, rate_before(model, newts, pond + 1))
+
+  spec start = rate_before(model, newts, pond)
+  starts_rise(model, newts, 0, pond)
+  if pond < newts.size {
+    spec exact = pond_rate(model.patches[pond], model.death, newts[pond])
+    pond_rate_is_bounded(model.patches[pond], model.death, newts[pond])
+    adding_keeps_total(start, exact)
+    prove if rate > 0.0 { identical(rate, exact) }
+  }
+
+  adding_keeps_total(start, rate)
+}
+
+// A pond that has the target within its own rate has newts, and is the one that the rules choose.
+pub proof fn target_is_in(model: Model, newts: [Int], target: F32, pond: Int, end: Int) {
+  require fits(model.patches, newts), pond >= 0, end <= newts.size
+  require rate_before(model, newts, pond) <= target < rate_before(model, newts, pond + 1)
+  claim pond < newts.size
+  claim if pond < end { pond_at(model, newts, target, end) == pond }
+  decreases max(end, 0)
+
+  prove pond < newts.size
+
+  if end > pond + 1 {
+    starts_rise(model, newts, pond + 1, end - 1)
+    target_is_in(model, newts, target, pond, end - 1)
+  } else {
+    starts_rise(model, newts, 0, pond)
+    pond_rate_is_bounded(model.patches[pond], model.death, newts[pond])
+    adding_keeps_total(
+      rate_before(model, newts, pond),
+      pond_rate(model.patches[pond], model.death, newts[pond]),
+    )
   }
 }
