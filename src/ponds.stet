@@ -4,11 +4,17 @@
 // `for k in 0..width` is meant to become a few vector instructions, so an `if` in one chooses
 // between values and never skips work. The wrapping operators are there because a vector can't test
 // for overflow cheaply. Counts and ponds' numbers stay far from the end of a u32.
+part proofs/ponds
+
 import ./model { Model }
+import ./rules
 
 // Four AVX-512 vectors, or eight of AVX2's. Each stage of an event waits for the one before it, so
 // fewer would leave the processor idle.
 pub const width = 64
+
+// A pond's number and a lane's have to fit in one u32.
+const max_ponds = 1 << 26
 
 pub type Floats = [F32; width]
 pub type Words = [u32; width]
@@ -20,7 +26,19 @@ pub type Ponds<n> {
   terms: List<Terms>,
   pages: List<Page>,
   death: F32,
+  pub readonly model: ProofOnly<Model>,
 }
+  claim (n == 1 or n == 4) and every patch in @model.patches { patch.capacity < 1 << (8 * n) }
+  claim 1 <= @groups.size <= max_ponds / 4 and @model.patches.size <= 4 * @groups.size
+  claim @rates.size == 4 * @groups.size * width and @groups.size <= 8 * @pages.size
+  claim @pages.size <= max_ponds / 32
+  claim identical(@death, @model.death) and has_terms(@model, @terms, @pages)
+
+  // In every lane, each pond is somewhere between empty and full. A count has no sign, so one that
+  // was taken below 0 would wrap around, and break this too.
+  claim every pond in 0..4 * @groups.size {
+    every k in 0..width { count_in(@groups, pond, k) <= room_in(@model, pond) }
+  }
 
 // Four ponds. The last group is filled up with ponds that are always empty.
 data Group<n> {
@@ -63,7 +81,12 @@ pub inline fn to_float(count: u32) -> F32 { F32(i32.wrap(count)) }
 
 // Every pond starts out empty.
 pub fn Ponds.new<n>(model: Model) -> Ponds<n> {
+  require model.patches.size <= max_ponds
   require model.patches.all(patch => patch.capacity < 1 << (8 * n))
+  claim identical(result.model, model) and result.has_fresh_rates()
+  claim every k in 0..width {
+    every count in result.newts(k) { count == 0 }
+  }
 
   terms = model.patches.map(patch => Terms {
     capacity: F32(patch.capacity),
@@ -75,6 +98,11 @@ pub fn Ponds.new<n>(model: Model) -> Ponds<n> {
   blank = Page { capacity: [0.0; 32], fertility: [0.0; 32], leaving: [0.0; 32] }
   var pages = List.filled(groups.ceil_div(8), blank)
   for pond, its in terms {
+    invariant pages.size == groups.ceil_div(8)
+    invariant every p in 0..32 * pages.size {
+      identical(pages[p / 32].terms(p % 32), terms_in(model, if p < pond { p } else { -1 }))
+    }
+
     edit page = pages[pond / 32]
     page.capacity[pond % 32] = its.capacity
     page.fertility[pond % 32] = its.fertility
@@ -82,16 +110,24 @@ pub fn Ponds.new<n>(model: Model) -> Ponds<n> {
   }
 
   empty = Group<n> { starts: [[0.0; width]; 4], bytes: [[0; width]; n] }
+  proof empty_words_count_nothing()
+  proof empty_ponds_have_no_rate(model)
   Ponds<n> {
     groups: List.filled(groups, empty),
     rates: List.filled(groups * 4 * width, F32(0)),
     terms,
     pages,
     death: model.death,
+    model: proof_only(model),
   }
 }
 
 pub inline fn Ponds.count<n>(self, pond: Size, k: Int) -> u32 {
+  proved require pond < @model.patches.size and 0 <= k < width
+  claim result == @newts(k)[pond]
+  claim result == count_in(@groups, pond, k)
+
+  proof unpacking_reads_count<n>(@groups[pond / 4].bytes, u32.wrap(pond), k)
   var count: u32 = 0
   for b in 0..n {
     count |= unpack(@groups[pond / 4].bytes[b][k], u32.wrap(pond), b)
@@ -101,11 +137,33 @@ pub inline fn Ponds.count<n>(self, pond: Size, k: Int) -> u32 {
 }
 
 pub inline fn Ponds.set_count<n>(edit self, pond: Size, k: Int, count: u32) {
+  proved require pond < @model.patches.size and 0 <= k < width
+  proved require count <= @model.patches[pond].capacity and @has_fresh_rates()
+  claim identical(@model, old @model) and @has_fresh_rates()
+  claim @newts(k) == (old self).newts(k).with_item_at(pond, count)
+  claim every other in 0..width { other == k or @newts(other) == (old self).newts(other) }
+
+  spec before = self
   flipped = count ^ @count(pond, k)
   for b in 0..n {
     @groups[pond / 4].bytes[b][k] ^= pack<n>(flipped, u32.wrap(pond), b)
   }
 
+  proof packing_writes_count<n>(
+    before.groups[pond / 4].bytes,
+    @groups[pond / 4].bytes,
+    u32.wrap(pond),
+    k,
+    count,
+  )
+  prove every p in 0..4 * @groups.size {
+    every j in 0..width {
+      count_in(@groups, p, j)
+        == if p == pond and j == k { count } else { count_in(before.groups, p, j) }
+    }
+  }
+
+  proof terms_give_rate(@model, pond, count)
   @rates[pond * width + k] = @terms[pond].pond_rate(to_float(count), @death)
 }
 
@@ -241,3 +299,26 @@ inline fn pack<n>(count: u32, pond: u32, b: Int) -> u32 {
 
 // Each whole group is a full turn of the word, so only the pond's place in its own group counts.
 inline fn turn_of(pond: u32) -> Int { Int(pond <<% 3) }
+
+// The newts in each of one lane's ponds.
+pub spec fn Ponds.newts<n>(self, k: Int) -> List<Int> {
+  opaque
+
+  require 0 <= k < width
+  claim result.size == @model.patches.size
+  claim every pond in 0..result.size { result[pond] == count_in(@groups, pond, k) }
+  claim rules.fits(@model.patches, result)
+
+  range_list(0, @model.patches.size).map(pond => Int(count_in(@groups, pond, k)))
+}
+
+// Every rate that's kept is the one for its pond's count.
+pub spec fn Ponds.has_fresh_rates<n>(self) -> Bool {
+  opaque
+
+  every pond in 0..4 * @groups.size {
+    every k in 0..width {
+      @rates[pond * width + k] == rules.rate_of(@model, pond, count_in(@groups, pond, k))
+    }
+  }
+}
