@@ -169,13 +169,42 @@ pub inline fn Ponds.set_count<n>(edit self, pond: Size, k: Int, count: u32) {
 
 // Lays each lane's rates end to end, notes where each starts, and returns their total.
 pub inline fn Ponds.add_up_rates<n>(edit self) -> Floats {
+  proved require @has_fresh_rates()
+  claim @has_same_newts(old self) and @has_fresh_rates() and @has_fresh_starts()
+  claim every k in 0..width { identical(result[k], @start(@model.patches.size, k)) }
+
+  spec before = self
   var total = [F32(0); width]
   for g, edit group in @groups {
+    invariant every h in 0..@groups.size { @groups[h].bytes == before.groups[h].bytes }
+    invariant every h in 0..g { before.are_starts(h, @groups[h].starts, 4) }
+    invariant every k in 0..width { identical(total[k], before.start(4 * g, k)) }
+
     rates = @rates[g * 4 * width..g * 4 * width + 4 * width]
     for i in 0..4 {
+      invariant before.are_starts(g, group.starts, i)
+      invariant every k in 0..width { identical(total[k], before.start(4 * g + i, k)) }
+
+      prove every k in 0..width {
+        identical(total[k] + rates[i * width + k], before.start(4 * g + i + 1, k))
+      } by {
+        next_start(before, 4 * g + i, k)
+      }
+
       for k in 0..width { group.starts[i][k] = total[k] }
       for k in 0..width { total[k] += rates[i * width + k] }
     }
+  }
+
+  prove every pond in 0..4 * @groups.size {
+    every k in 0..width {
+      count_in(@groups, pond, k) == count_in(before.groups, pond, k)
+    }
+  }
+
+  prove every k in 0..width { @newts(k) == before.newts(k) }
+  prove every k in 0..width { identical(total[k], @start(@model.patches.size, k)) } by {
+    rules.starts_rise(@model, @newts(k), @model.patches.size, 4 * @groups.size)
   }
 
   total
@@ -184,11 +213,36 @@ pub inline fn Ponds.add_up_rates<n>(edit self) -> Floats {
 // Chooses the last pond that starts at or before the target, first by its group and then within it.
 // If the target is below the total then the next pond starts later, so this one has newts.
 pub inline fn Ponds.choose<n>(self, targets: Floats) -> Chosen<n> {
+  proved require @has_fresh_starts()
+  claim every k in 0..width { result.is_in(self, k) }
+  claim every k in 0..width {
+    if 0.0 <= targets[k] < @start(@model.patches.size, k) {
+      result.pond[k] == rules.pond_at(@model, @newts(k), targets[k], @model.patches.size)
+    }
+  }
+
   var first = [u32(0); width], bytes = copy @groups[0].bytes
   var second = copy @groups[0].starts[1]
   var third = copy @groups[0].starts[2]
   var fourth = copy @groups[0].starts[3]
-  for group in @groups[1..] {
+  for _at, group in @groups[1..] {
+    invariant every k in 0..width {
+      @has_reached(_at, targets[k], first[k], k)
+        and identical(second[k], @start(first[k] + 1, k))
+        and identical(third[k], @start(first[k] + 2, k))
+        and identical(fourth[k], @start(first[k] + 3, k))
+        and every b in 0..n { bytes[b][k] == @groups[first[k] / 4].bytes[b][k] }
+    }
+
+    prove @are_starts(_at + 1, group.starts, 4)
+    prove every k in 0..width {
+      if group.starts[0][k] <= targets[k] { first[k] == 4 * _at }
+    } by {
+      if first[k] < 4 * _at {
+        rules.starts_rise(@model, @newts(k), first[k] + 4, 4 * _at + 4)
+      }
+    }
+
     for k in 0..width {
       is_reached = group.starts[0][k] <= targets[k]
       first[k] = if is_reached { first[k] +% 4 } else { first[k] }
@@ -214,14 +268,32 @@ pub inline fn Ponds.choose<n>(self, targets: Floats) -> Chosen<n> {
     pond[k] = if fourth[k] <= targets[k] { pond[k] +% 1 } else { pond[k] }
   }
 
+  prove every k in 0..width { pond[k] / 4 * 4 == first[k] and pond[k] < 4 * @groups.size }
+  prove every k in 0..width {
+    if 0.0 <= targets[k] < @start(@model.patches.size, k) {
+      pond[k] == rules.pond_at(@model, @newts(k), targets[k], @model.patches.size)
+    }
+  } by {
+    finds_pond(self, targets[k], first[k], pond[k], k)
+  }
+
   for b in 0..n {
+    invariant every k in 0..width { count[k] == unpacked(bytes, pond[k], k, b) }
+
     for k in 0..width { count[k] |= unpack(bytes[b][k], pond[k], b) }
+  }
+
+  prove every k in 0..width { count[k] == count_at(bytes, pond[k] % 4, k) } by {
+    unpacking_reads_count<n>(bytes, pond[k], k)
   }
 
   Chosen<n> { pond, count, first_in_group: first, bytes }
 }
 
 pub inline fn Ponds.terms_of<n>(self, ponds: Words) -> TermRows {
+  proved require every k in 0..width { ponds[k] < 4 * @groups.size }
+  claim every k in 0..width { identical(result.lane(k), terms_in(@model, ponds[k])) }
+
   var capacity = [F32(0); width], fertility = [F32(0); width], leaving = [F32(0); width]
   first_page = @pages[0]
   for k in 0..width {
@@ -232,7 +304,15 @@ pub inline fn Ponds.terms_of<n>(self, ponds: Words) -> TermRows {
   }
 
   var first: u32 = 0
-  for page in @pages[1..] {
+  for _at, page in @pages[1..] {
+    invariant first == 32 * _at
+    invariant every k in 0..width {
+      its = @pages[min(ponds[k] / 32, _at)].terms(ponds[k] % 32)
+      identical(capacity[k], its.capacity)
+        and identical(fertility[k], its.fertility)
+        and identical(leaving[k], its.leaving)
+    }
+
     first +%= 32
     for k in 0..width {
       at = Int(ponds[k] % 32)
@@ -255,33 +335,126 @@ pub inline fn Ponds.set_counts<n>(
   counts: Words,
   edit new: NewRates,
 ) {
+  proved require @has_fresh_rates()
+  proved require every k in 0..width {
+    chosen.is_in(self, k)
+      and identical(terms.lane(k), terms_in(@model, chosen.pond[k]))
+      and counts[k] <= room_in(@model, chosen.pond[k])
+  }
+
+  claim identical(@model, old @model) and @awaits(new, 0)
+  claim every k in 0..width {
+    if chosen.pond[k] < @model.patches.size {
+      @newts(k) == (old self).newts(k).with_item_at(chosen.pond[k], counts[k])
+    } else {
+      @newts(k) == (old self).newts(k)
+    }
+  }
+
+  spec before = self
   for k in 0..width { new.at[k] = (chosen.pond[k] *% width) | u32(k) }
   for k in 0..width {
     new.rates[k] = terms.lane(k).pond_rate(to_float(counts[k]), @death)
   }
 
-  var bytes = [[u32(0); width]; n], first: u32 = 0
+  prove every k in 0..width { new.at[k] == chosen.pond[k] * width + k } by {
+    rate_is_at(chosen.pond[k], k)
+  }
+
+  prove every k in 0..width {
+    new.rates[k] == rules.rate_of(@model, chosen.pond[k], counts[k])
+  } by {
+    terms_give_rate(@model, chosen.pond[k], counts[k])
+  }
+
+  var bytes = [[u32(0); width]; n]
   for b in 0..n {
+    invariant every done in 0..b {
+      every k in 0..width {
+        bytes[done][k]
+          == chosen.bytes[done][k] ^ pack<n>(counts[k] ^ chosen.count[k], chosen.pond[k], done)
+      }
+    }
+
     for k in 0..width {
       bytes[b][k] = chosen.bytes[b][k] ^ pack<n>(counts[k] ^ chosen.count[k], chosen.pond[k], b)
     }
   }
 
-  for edit group in @groups {
-    for b in 0..n {
-      for k in 0..width {
-        is_chosen = chosen.first_in_group[k] == first
-        group.bytes[b][k] = if is_chosen { bytes[b][k] } else { group.bytes[b][k] }
+  prove every k in 0..width {
+    every place in 0..4 {
+      count_at(bytes, place, k)
+        == if place == chosen.pond[k] % 4 { counts[k] } else { count_at(chosen.bytes, place, k) }
+    }
+  } by {
+    packing_writes_count<n>(chosen.bytes, bytes, chosen.pond[k], k, counts[k])
+  }
+
+  store_bytes(edit @groups, chosen.first_in_group, bytes)
+  prove every pond in 0..4 * @groups.size {
+    every k in 0..width {
+      count_in(@groups, pond, k)
+        == if pond == chosen.pond[k] { counts[k] } else { count_in(before.groups, pond, k) }
+    }
+  }
+}
+
+// Gives each lane new words for one group, which is the one that begins with pond `firsts[k]`.
+inline fn store_bytes<n>(edit groups: [Group<n>], firsts: Words, bytes: [Words; n]) {
+  proved require groups.size <= max_ponds / 4
+  claim every g in 0..groups.size {
+    every k in 0..width {
+      has_words(groups[g].bytes, if firsts[k] == 4 * g { bytes } else { (old groups)[g].bytes }, k)
+    }
+  }
+
+  var first: u32 = 0
+  for _at, edit group in groups {
+    invariant first == 4 * _at
+    invariant every g in _at..groups.size { groups[g].bytes == (old groups)[g].bytes }
+    invariant every g in 0.._at {
+      every k in 0..width {
+        has_words(
+          groups[g].bytes,
+          if firsts[k] == 4 * g { bytes } else { (old groups)[g].bytes },
+          k,
+        )
       }
     }
 
+    group.store_bytes(first, firsts, bytes)
     first +%= 4
+  }
+}
+
+inline fn Group.store_bytes<n>(edit self, first: u32, firsts: Words, bytes: [Words; n]) {
+  claim every k in 0..width {
+    has_words(@bytes, if firsts[k] == first { bytes } else { old @bytes }, k)
+  }
+
+  for b in 0..n {
+    invariant every c in 0..n {
+      every k in 0..width {
+        @bytes[c][k] == if c < b and firsts[k] == first { bytes[c][k] } else { (old @bytes)[c][k] }
+      }
+    }
+
+    for k in 0..width {
+      @bytes[b][k] = if firsts[k] == first { bytes[b][k] } else { @bytes[b][k] }
+    }
   }
 }
 
 // Stores the rates of 16 lanes. One store for each lane costs less than visiting every pond's row.
 pub inline fn Ponds.store_rates<n>(edit self, new: NewRates, first_lane: Int) {
+  proved require 0 <= first_lane <= width - 16 and @awaits(new, first_lane)
+  claim @has_same_newts(old self) and @awaits(new, first_lane + 16)
+  claim if first_lane + 16 == width { @has_fresh_rates() }
+
   for j in 0..16 {
+    invariant @rates.size == old @rates.size
+    invariant are_awaited(@model, @groups, @rates, new, first_lane + j)
+
     @rates[Int(new.at[first_lane + j])] = new.rates[first_lane + j]
   }
 }
@@ -321,4 +494,39 @@ pub spec fn Ponds.has_fresh_rates<n>(self) -> Bool {
       @rates[pond * width + k] == rules.rate_of(@model, pond, count_in(@groups, pond, k))
     }
   }
+}
+
+// The same would be true if the new rates were stored, from lane `first` on.
+pub spec fn Ponds.awaits<n>(self, new: NewRates, first: Int) -> Bool {
+  opaque
+
+  are_awaited(@model, @groups, @rates, new, first)
+}
+
+// Where the rules say that a pond's rate starts.
+pub spec fn Ponds.start<n>(self, pond: Int, k: Int) -> F32 {
+  require 0 <= k < width
+
+  rules.rate_before(@model, @newts(k), pond)
+}
+
+pub spec fn Ponds.has_fresh_starts<n>(self) -> Bool {
+  opaque
+
+  every g in 0..@groups.size { @are_starts(g, @groups[g].starts, 4) }
+}
+
+pub spec fn Ponds.has_same_newts<n>(self, other: Ponds<n>) -> Bool {
+  identical(@model, other.model) and every k in 0..width { @newts(k) == other.newts(k) }
+}
+
+// What was chosen in this lane is one of these ponds, or one that fills up their last group.
+pub spec fn Chosen.is_in<n>(self, ponds: Ponds<n>, k: Int) -> Bool {
+  require 0 <= k < width
+
+  pond = Int(@pond[k])
+  pond < 4 * ponds.groups.size
+    and @first_in_group[k] == pond / 4 * 4
+    and @count[k] == count_in(ponds.groups, pond, k)
+    and every b in 0..n { @bytes[b][k] == ponds.groups[pond / 4].bytes[b][k] }
 }

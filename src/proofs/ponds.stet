@@ -2,11 +2,11 @@
 part of ponds
 
 // The capacity of a pond, or 0 for one that only fills up the last group.
-spec fn room_in(model: Model, pond: Int) -> Int {
+pub spec fn room_in(model: Model, pond: Int) -> Int {
   if 0 <= pond < model.patches.size { model.patches[pond].capacity } else { 0 }
 }
 
-spec fn terms_in(model: Model, pond: Int) -> Terms {
+pub spec fn terms_in(model: Model, pond: Int) -> Terms {
   patch = model.patches.get(pond) else return Terms { capacity: 0.0, fertility: 0.0, leaving: 0.0 }
   Terms { capacity: F32(patch.capacity), fertility: patch.fertility, leaving: patch.leaving }
 }
@@ -71,6 +71,16 @@ spec fn word_of<n>(bytes: [Words; n], b: Int, k: Int) -> u32 {
   if 0 <= b < n { bytes[b][k] } else { 0 }
 }
 
+// In this lane, the two have the same words.
+spec fn has_words<n>(bytes: [Words; n], other: [Words; n], k: Int) -> Bool {
+  require 0 <= k < width
+
+  word_of(bytes, 0, k) == word_of(other, 0, k)
+    and word_of(bytes, 1, k) == word_of(other, 1, k)
+    and word_of(bytes, 2, k) == word_of(other, 2, k)
+    and word_of(bytes, 3, k) == word_of(other, 3, k)
+}
+
 // A lane's count for one of a group's four ponds.
 spec fn count_at<n>(bytes: [Words; n], place: Int, k: Int) -> u32 {
   require 0 <= k < width
@@ -100,17 +110,21 @@ proof fn unpacking_joins(a: u32, b: u32, c: u32, d: u32, pond: u32) {
   claim joined(a, 0, 0, 0, pond % 4) == unpack(a, pond, 0) by bits
 }
 
+// What the first `end` bytes of a count come to.
+spec fn unpacked<n>(bytes: [Words; n], pond: u32, k: Int, end: Int) -> u32 {
+  require 0 <= k < width
+
+  var count: u32 = 0
+  if end > 0 { count |= unpack(word_of(bytes, 0, k), pond, 0) }
+  if end > 1 { count |= unpack(word_of(bytes, 1, k), pond, 1) }
+  if end > 2 { count |= unpack(word_of(bytes, 2, k), pond, 2) }
+  if end > 3 { count |= unpack(word_of(bytes, 3, k), pond, 3) }
+  count
+}
+
 proof fn unpacking_reads_count<n>(bytes: [Words; n], pond: u32, k: Int) {
   require n == 1 or n == 4, 0 <= k < width
-  claim count_at(bytes, pond % 4, k)
-    == if n == 1 {
-      unpack(word_of(bytes, 0, k), pond, 0)
-    } else {
-      unpack(word_of(bytes, 0, k), pond, 0)
-        | unpack(word_of(bytes, 1, k), pond, 1)
-        | unpack(word_of(bytes, 2, k), pond, 2)
-        | unpack(word_of(bytes, 3, k), pond, 3)
-    }
+  claim count_at(bytes, pond % 4, k) == unpacked(bytes, pond, k, n)
 
   unpacking_joins(
     word_of(bytes, 0, k),
@@ -172,4 +186,75 @@ proof fn packing_writes_count<n>(
       )
     }
   }
+}
+
+// These are the starts of the first few ponds in group `g`.
+spec fn Ponds.are_starts<n>(self, g: Int, starts: [Floats; 4], few: Int) -> Bool {
+  every i in 0..min(few, 4) {
+    every k in 0..width { identical(starts[i][k], @start(4 * g + i, k)) }
+  }
+}
+
+proof fn next_start<n>(ponds: Ponds<n>, pond: Int, k: Int) {
+  require ponds.has_fresh_rates(), 0 <= pond < 4 * ponds.groups.size, 0 <= k < width
+  claim identical(ponds.start(pond, k) + ponds.rates[pond * width + k], ponds.start(pond + 1, k))
+
+  unfold ponds.has_fresh_rates()
+  rules.next_start(ponds.model, ponds.newts(k), pond, ponds.rates[pond * width + k])
+}
+
+// Of the groups up to `last`, the target is in the one that begins with pond `first`.
+spec fn Ponds.has_reached<n>(self, last: Int, target: F32, first: Int, k: Int) -> Bool {
+  require 0 <= k < width
+
+  first % 4 == 0
+    and 0 <= first <= 4 * last
+    and (first == 0 or @start(first, k) <= target)
+    and (first == 4 * last or not (@start(first + 4, k) <= target))
+}
+
+proof fn finds_pond<n>(ponds: Ponds<n>, target: F32, first: Int, pond: Int, k: Int) {
+  require 0 <= k < width, ponds.has_reached(ponds.groups.size - 1, target, first, k)
+  require pond
+    == first
+      + Int(ponds.start(first + 1, k) <= target)
+      + Int(ponds.start(first + 2, k) <= target)
+      + Int(ponds.start(first + 3, k) <= target)
+
+  spec size = ponds.model.patches.size
+  claim if 0.0 <= target < ponds.start(size, k) {
+    pond == rules.pond_at(ponds.model, ponds.newts(k), target, size)
+  }
+
+  spec newts = ponds.newts(k)
+  if 0.0 <= target < ponds.start(size, k) {
+    rules.starts_rise(ponds.model, newts, first + 1, first + 2)
+    rules.starts_rise(ponds.model, newts, first + 2, first + 3)
+    rules.starts_rise(ponds.model, newts, 0, pond + 1)
+    rules.starts_rise(ponds.model, newts, size, 4 * ponds.groups.size)
+    rules.target_is_in(ponds.model, newts, target, pond, size)
+  }
+}
+
+proof fn rate_is_at(pond: u32, k: Int) {
+  require pond < max_ponds, 0 <= k < width
+  claim (pond *% width) | u32(k) == pond * width + k
+}
+
+spec fn are_awaited<n>(
+  model: Model,
+  groups: [Group<n>],
+  rates: [F32],
+  new: NewRates,
+  first: Int,
+) -> Bool {
+  rates.size == 4 * groups.size * width
+    and (every k in 0..width { new.at[k] % width == k and new.at[k] < rates.size })
+    and every pond in 0..4 * groups.size {
+      every k in 0..width {
+        at = pond * width + k
+        rate = if k >= first and new.at[k] == at { new.rates[k] } else { rates[at] }
+        rate == rules.rate_of(model, pond, count_in(groups, pond, k))
+      }
+    }
 }
