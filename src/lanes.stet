@@ -3,18 +3,20 @@
 // Each `for k in 0..width` is meant to become a few vector instructions, so an `if` in one chooses
 // between values and never skips work. A long calculation is split into a loop for each operation,
 // so that one vector's work fills the time that another spends waiting.
+part proofs/lanes
+
 import masks
 import ./model { Model, Outcome }
 import ./plain
 import ./ponds { Floats, NewRates, Ponds, Words, to_float, width }
 import ./routes { Routes }
-import ./rules
+import ./rules { State }
 import ./stream { Stream }
 
 // A fraction of a total rate is less than the total, as Ponds.choose needs, unless the total is so
 // small that it's losing digits. The wait for that event is always longer than this many years, so
 // the lanes stop here, and leave a run that goes further to the plain version.
-const horizon = 1e30
+const horizon = 1e20
 
 // One Stream in each lane, and the four numbers that it has drawn for the next event.
 type Draws {

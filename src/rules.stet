@@ -5,7 +5,7 @@
 part proofs/rules
 
 import ./model { Intensity, Model, Outcome, Patch }
-import ./stream { Stream, to_fraction }
+import ./stream { Stream, logarithm_is_in_range, to_fraction }
 
 // The four random numbers of one event. The first decides when it comes.
 pub spec data Numbers { logarithm: F32, picks: Picks }
@@ -23,20 +23,27 @@ pub spec fn fits(patches: [Patch], newts: [Int]) -> Bool {
   newts.size == patches.size and every pond, count in newts { 0 <= count <= patches[pond].capacity }
 }
 
+pub spec fn Numbers.are_in_range(self) -> Bool {
+  -17.0 <= @logarithm <= -5e-8 and is_fraction(@picks.pond) and is_fraction(@picks.kind)
+}
+
+pub spec fn is_fraction(number: F32) -> Bool { 5.9e-8 <= number <= 0.999_999_94 }
+
 pub spec fn draw(stream: Stream) -> Numbers {
   opaque
 
-  claim 0.0 < result.picks.pond < 1.0 and 0.0 < result.picks.kind < 1.0
+  claim result.are_in_range()
 
   var rest = stream
   wait = rest.next()
+  proof logarithm_is_in_range(wait)
   Numbers { logarithm: to_fraction(wait).ln(), picks: pick(rest) }
 }
 
 pub spec fn pick(stream: Stream) -> Picks {
   opaque
 
-  claim 0.0 < result.pond < 1.0 and 0.0 < result.kind < 1.0
+  claim is_fraction(result.pond) and is_fraction(result.kind)
 
   var rest = stream
   pond = rest.next()
@@ -177,7 +184,7 @@ pub spec fn state_after(model: Model, stream: Stream, events: Int) -> State {
   opaque
 
   claim fits(model.patches, result.newts)
-  claim 0.0 < result.numbers.picks.pond < 1.0 and 0.0 < result.numbers.picks.kind < 1.0
+  claim result.numbers.are_in_range()
 
   if events <= 0 { return first_state(model, stream) }
   earlier = state_after(model, stream, events - 1)

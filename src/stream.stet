@@ -1,11 +1,16 @@
 // A run's own random numbers. The generator is xoshiro128++, which needs only 32-bit additions,
 // shifts and rotations, so a vector can advance one stream in each lane.
+part proofs/stream
+
 import random
 
 pub data Stream { a: u32, b: u32, c: u32, d: u32 }
 
 // Returns the stream for one of a seed's runs.
 pub fn Stream.new(seed: u64, run: Int) -> Stream {
+  claim never panics
+  claim terminates
+
   var source = random.stream(seed, run)
   first = source.next()
   second = source.next()
@@ -36,6 +41,7 @@ pub inline fn Stream.next(edit self) -> u32 {
 // which would be a wait of no time.
 pub inline fn to_fraction(bits: u32) -> F32 {
   claim 0.0 < result < 1.0
+  claim 5.9e-8 <= result <= 0.999_999_94
 
   // This makes a step from 1 up to 2, and takes away half a step less than 1, which is exact.
   pattern = (bits >> 9) | 0x3f80_0000
