@@ -8,9 +8,11 @@ part proofs/lanes
 import masks
 import ./model { Model, Outcome }
 import ./plain
-import ./ponds { Floats, NewRates, Ponds, Words, to_float, width }
+import ./ponds {
+  Chosen, Floats, NewRates, Ponds, TermRows, Words, room_in, terms_in, to_float, width,
+}
 import ./routes { Routes }
-import ./rules { State }
+import ./rules { Numbers, Picks, State }
 import ./stream { Stream }
 
 // A fraction of a total rate is less than the total, as Ponds.choose needs, unless the total is so
@@ -76,7 +78,11 @@ fn fill_lanes<n>(model: Model, seed: u64, first: Size, count: Size, handle: fn(I
   var lanes = Lanes.new<n>(model), next: Int = first, free = u64.max_value()
   var occupants: [Int?; width] = [none; width]  // which run each lane is working on
   loop {
+    invariant lanes.is_ready(model) and lanes.are_running(occupants, free, model, seed)
+
     while free != 0 {
+      invariant lanes.is_ready(model) and lanes.are_running(occupants, free, model, seed)
+
       k = masks.first_set_bit(free)
       free = masks.clear_first_set_bit(free)
       if occupants[k].take() is some(number) {
@@ -86,25 +92,53 @@ fn fill_lanes<n>(model: Model, seed: u64, first: Size, count: Size, handle: fn(I
 
       if next < first + count {
         lanes.start(k, model, seed, next)
+        proof rules.starts_on_course(model, Stream(seed, next))
         occupants[k] = next
         next += 1
       }
     }
 
     if lanes.running == 0 { return }
-    while free == 0 { free = lanes.step(model) }
+    while free == 0 {
+      invariant lanes.is_ready(model) and lanes.are_running(occupants, free, model, seed)
+
+      spec before = lanes
+      free = lanes.step(model)
+      prove every k in 0..width {
+        if occupants[k] is some(number) {
+          rules.is_on_course(model, Stream(seed, number), lanes.state(k))
+        }
+      } by {
+        if occupants[k] is some(number) {
+          rules.stays_on_course(model, Stream(seed, number), before.state(k))
+        }
+      }
+    }
   }
 }
 
 fn Lanes.new<n>(model: Model) -> Lanes<n> {
+  claim result.is_ready(model) and result.running == 0
+
   routes = List.filled_by(model.patches.size, from => Routes(model, from))
   Lanes<n> { ponds: Ponds.new<n>(model), routes }
 }
 
 fn Lanes.start<n>(edit self, k: Int, model: Model, seed: u64, number: Int) {
-  for pond, patch in model.patches { @ponds.set_count(pond, k, u32(patch.newts)) }
+  proved require 0 <= k < width and @is_ready(model)
+  claim @is_ready(model) and @keeps_other_lanes(old self, k) and has_bit(@running, k)
+  claim identical(@state(k), rules.first_state(model, Stream(seed, number)))
+
+  for pond, patch in model.patches {
+    invariant identical(@ponds.model, model) and @ponds.has_fresh_rates()
+    invariant every j in 0..width { j == k or @ponds.newts(j) == (old @ponds).newts(j) }
+    invariant every done in 0..pond { @ponds.newts(k)[done] == model.patches[done].newts }
+
+    @ponds.set_count(pond, k, u32(patch.newts))
+  }
 
   var stream = Stream(seed, number)
+  proof drawing_in_order(stream)
   edit draws = @draws
   draws.wait[k] = stream.fraction().ln()
   draws.pond[k] = stream.fraction()
@@ -114,17 +148,34 @@ fn Lanes.start<n>(edit self, k: Int, model: Model, seed: u64, number: Int) {
 
   @clock[k] = 0.0
   @first_step[k] = @steps
+  proof changing_a_bit(@running, k)
   @running |= u64(1) << k
+  prove identical(@draws.lane(k), rules.draw(Stream(seed, number)))
 }
 
 fn Lanes.mask_out<n>(edit self, k: Int, model: Model) {
-  for pond in 0..model.patches.size { @ponds.set_count(pond, k, 0) }
+  proved require 0 <= k < width and @is_ready(model)
+  claim @is_ready(model) and @keeps_other_lanes(old self, k) and not has_bit(@running, k)
+
+  for pond in 0..model.patches.size {
+    invariant identical(@ponds.model, model) and @ponds.has_fresh_rates()
+    invariant every j in 0..width { j == k or @ponds.newts(j) == (old @ponds).newts(j) }
+    invariant every done in 0..pond { @ponds.newts(k)[done] == 0 }
+
+    @ponds.set_count(pond, k, 0)
+  }
+
   @clock[k] = F64.nan()
+  proof changing_a_bit(@running, k)
   @running &= ~(u64(1) << k)
 }
 
 // Returns none if the run may have more events, beyond the horizon.
 fn Lanes.outcome<n>(self, k: Int, model: Model) -> Outcome? {
+  proved require 0 <= k < width and identical(@ponds.model, model) and @has_ended(k, model)
+  claim if result is some(outcome) { @state(k).is_over(model) and @state(k).matches(outcome) }
+  claim if model.years <= horizon { result is not none }
+
   if model.years > horizon and @total_rates[k] > 0.0 { return none }
 
   Outcome {
@@ -140,7 +191,35 @@ fn Lanes.outcome<n>(self, k: Int, model: Model) -> Outcome? {
 // This order of the stages is the fastest that was found. This isn't a `simd fn`, so they aren't
 // inlined into it, which would spill registers.
 inline fn Lanes.step<n>(edit self, model: Model) -> u64 {
+  proved require @is_ready(model)
+  claim @is_ready(model)
+
+  // Each lane does what the rules say, whatever is in the others.
+  claim every k in 0..width {
+    before = (old self).state(k)
+    if has_bit(@running, k) {
+      if result == 0 {
+        not before.is_over(model) and identical(@state(k), before.next(model))
+      } else {
+        identical(@state(k), before)
+      }
+    }
+  }
+
+  claim every k in 0..width {
+    if has_bit(result, k) { @has_ended(k, model) }
+  }
+
+  // Migration never changes the total.
+  claim every k in 0..width {
+    if has_bit(@running, k) and (old self).state(k).sets_out(model) {
+      @ponds.newts(k).sum() == (old @ponds).newts(k).sum()
+    }
+  }
+
+  spec before = self
   @find_waits()
+  prove every k in 0..width { identical(@state(k), before.state(k)) }
   choices = @take_events(model.death, min(model.years, horizon))
   if choices.late != 0 { return choices.late }
 
@@ -148,10 +227,26 @@ inline fn Lanes.step<n>(edit self, model: Model) -> u64 {
   @draws.take_logarithms()
   @finish_moves(model, choices.moving)
   @steps += 1
+  prove every k in 0..width {
+    identical(@draws.lane(k), rules.draw(before.draws.stream(k)))
+  }
+
+  prove every k in 0..width {
+    @ponds.newts(k)
+      == if has_bit(@running, k) {
+        before.state(k).next_newts(model)
+      } else {
+        before.ponds.newts(k)
+      }
+  }
+
   0
 }
 
 simd fn Lanes.find_waits<n>(edit self) {
+  proved require @ponds.has_fresh_rates()
+  claim @ponds.has_same_newts(old @ponds) and @has_waits()
+
   totals = @ponds.add_up_rates()
   for k in 0..width { @total_rates[k] = totals[k] }
   for k in 0..width { @waits[k] = @draws.wait[k] / totals[k] }
@@ -160,6 +255,41 @@ simd fn Lanes.find_waits<n>(edit self) {
 // Chooses each lane's pond and what happens there, and moves its clock on. A newt that sets out is
 // taken from its pond here, and `finish_moves` puts it in another.
 simd fn Lanes.take_events<n>(edit self, death: F32, years: F64) -> Choices {
+  spec model = old @ponds.model
+  proved require identical(death, model.death) and identical(years, min(model.years, horizon))
+  proved require @has_waits() and every k in 0..width { @is_sound(k) }
+  claim if result.late != 0 {
+    identical(@ponds, old @ponds) and identical(@clock, old @clock) and every k in 0..width {
+      if has_bit(result.late, k) {
+        has_bit(@running, k) and has_stopped(model, (old self).state(k))
+      }
+    }
+  }
+
+  claim if result.late == 0 {
+    identical(@ponds.model, model) and @ponds.awaits(@new_rates, 0)
+  }
+
+  claim if result.late == 0 {
+    every k in 0..width {
+      if has_bit(@running, k) {
+        has_taken_event(
+          model,
+          (old self).state(k),
+          @ponds.newts(k),
+          @clock[k],
+          @sources[k],
+          has_bit(result.moving, k),
+        )
+      } else {
+        @clock[k].is_nan()
+          and @ponds.newts(k) == (old @ponds).newts(k)
+          and not has_bit(result.moving, k)
+      }
+    }
+  }
+
+  spec before = self
   var targets = [F32(0); width]
   for k in 0..width { targets[k] = @draws.pond[k] * @total_rates[k] }
   chosen = @ponds.choose(targets)
@@ -184,8 +314,49 @@ simd fn Lanes.take_events<n>(edit self, death: F32, years: F64) -> Choices {
   // The clocks come last, when the divisions that they wait for are long done.
   var times = [0.0; width]
   for k in 0..width { times[k] = @clock[k] - F64(@waits[k]) }
+  prove every k in 0..width {
+    if has_bit(@running, k) {
+      identical(times[k], lane_time(model, before.state(k)))
+    } else {
+      times[k].is_nan()
+    }
+  }
+
   if is_any_after(times, years) {
+    prove every k in 0..width {
+      if times[k] > years { has_bit(@running, k) and has_stopped(model, before.state(k)) }
+    } by {
+      if has_bit(@running, k) { lateness_is_right(model, before.state(k)) }
+    }
+
     return Choices { late: masks.bitmask_x64(k => times[k] > years), moving: 0 }
+  }
+
+  prove every k in 0..width {
+    if has_bit(@running, k) {
+      is_chosen_right(
+        model,
+        before.state(k),
+        times[k],
+        chosen.pond[k],
+        counts[k],
+        has_bit(moving, k),
+      )
+    } else {
+      counts[k] == 0
+    }
+  } by {
+    if has_bit(@running, k) {
+      lateness_is_right(model, before.state(k))
+      choice_is_right(
+        model,
+        before.state(k),
+        chosen.pond[k],
+        chosen.count[k],
+        counts[k],
+        has_bit(moving, k),
+      )
+    }
   }
 
   for k in 0..width { @clock[k] = times[k] }
@@ -196,18 +367,40 @@ simd fn Lanes.take_events<n>(edit self, death: F32, years: F64) -> Choices {
 
 // Four masks of 16 bits take far fewer instructions than one of 64.
 inline fn lanes_at_least(values: Floats, limits: Floats) -> u64 {
+  claim every k in 0..width { has_bit(result, k) == (values[k] >= limits[k]) }
+
   var lanes: u64 = 0
   for part in 0..width / 16 {
+    invariant every k in 0..width {
+      has_bit(lanes, k) == (k < part * 16 and values[k] >= limits[k])
+    }
+
     first = part * 16
-    lanes |= u64(masks.bitmask_x16(j => values[first + j] >= limits[first + j])) << first
+    mask = masks.bitmask_x16(j => values[first + j] >= limits[first + j])
+    proof adding_bits(lanes, mask, first)
+    lanes |= u64(mask) << first
   }
 
   lanes
 }
 
 inline fn is_any_after(times: [F64; width], years: F64) -> Bool {
+  proved require years > 0.0
+  claim result == any k in 0..width { times[k] > years }
+
   var latest = [0.0; 8], found: u64 = 0
   for row in 0..width / 8 {
+    invariant every j in 0..8 { latest[j] >= 0.0 }
+    invariant every j in 0..8 {
+      if latest[j] > years {
+        any k in 0..width { times[k] > years }
+      }
+    }
+
+    invariant every k in 0..8 * row {
+      if times[k] > years { latest[k % 8] > years }
+    }
+
     for j in 0..8 {
       time = times[row * 8 + j]
       latest[j] = if time > latest[j] { time } else { latest[j] }
@@ -215,6 +408,8 @@ inline fn is_any_after(times: [F64; width], years: F64) -> Bool {
   }
 
   for j in 0..8 {
+    invariant (found != 0) == any i in 0..j { latest[i] > years }
+
     found |= if latest[j] > years { u64(1) << j } else { 0 }
   }
 
@@ -223,8 +418,19 @@ inline fn is_any_after(times: [F64; width], years: F64) -> Bool {
 
 // The two jobs use different parts of the processor, so they overlap if they take short turns.
 simd fn Lanes.draw_and_store_rates<n>(edit self) {
+  proved require @ponds.awaits(@new_rates, 0)
+  claim @ponds.has_same_newts(old @ponds) and @ponds.has_fresh_rates()
+  claim every k in 0..width {
+    @route_bits[k] == (old @draws).route[k] and @draws.are_drawn_from((old @draws).stream(k), k)
+  }
+
   for k in 0..width { @route_bits[k] = @draws.route[k] }
   for part in 0..width / 16 {
+    invariant @ponds.has_same_newts(old @ponds) and @ponds.awaits(@new_rates, part * 16)
+    invariant if part * 16 == width { @ponds.has_fresh_rates() }
+    invariant every k in 0..part * 16 { @draws.are_drawn_from((old @draws).stream(k), k) }
+    invariant every k in part * 16..width { @draws.stream(k) == (old @draws).stream(k) }
+
     @draws.draw(part * 16)
     @ponds.store_rates(@new_rates, part * 16)
   }
@@ -232,6 +438,15 @@ simd fn Lanes.draw_and_store_rates<n>(edit self) {
 
 // Draws the next event's numbers in 16 lanes. Only local arrays get the widest vectors.
 inline fn Draws.draw(edit self, first_lane: Int) {
+  proved require 0 <= first_lane <= width - 16
+  claim every k in 0..width {
+    if first_lane <= k < first_lane + 16 {
+      @are_drawn_from((old self).stream(k), k)
+    } else {
+      identical(@lane(k), (old self).lane(k))
+    }
+  }
+
   var a = [u32(0); 16], b = [u32(0); 16], c = [u32(0); 16], d = [u32(0); 16]
   for j in 0..16 {
     k = first_lane + j
@@ -240,7 +455,18 @@ inline fn Draws.draw(edit self, first_lane: Int) {
 
   var wait = [F32(0); 16], pond = [F32(0); 16], kind = [F32(0); 16], route = [u32(0); 16]
   for j in 0..16 {
+    invariant every i in 0..16 {
+      stream = Stream { a: a[i], b: b[i], c: c[i], d: d[i] }
+      picks = Picks { pond: pond[i], kind: kind[i], route: route[i], rest: stream }
+      if i < j {
+        is_drawn(@stream(first_lane + i), wait[i], picks)
+      } else {
+        stream == @stream(first_lane + i)
+      }
+    }
+
     var stream = Stream { a: a[j], b: b[j], c: c[j], d: d[j] }
+    proof drawing_in_order(stream)
     wait[j] = stream.fraction()
     pond[j] = stream.fraction()
     kind[j] = stream.fraction()
@@ -256,6 +482,10 @@ inline fn Draws.draw(edit self, first_lane: Int) {
 }
 
 simd fn Draws.take_logarithms(edit self) {
+  claim every k in 0..width {
+    if rules.is_fraction((old @wait)[k]) { identical(@wait[k], (old @wait)[k].ln()) }
+  }
+
   for k in 0..width {
     // Every fraction passes this test. `ln` makes the same one, so the compiler can drop its code
     // for the numbers that fail, which is a quarter of it.
@@ -268,12 +498,39 @@ simd fn Draws.take_logarithms(edit self) {
 // Puts each newt that set out in its new pond, or back home if that one's full. Most events aren't
 // moves, so this visits only the lanes that need it.
 simd fn Lanes.finish_moves<n>(edit self, model: Model, moving: u64) {
+  proved require identical(@ponds.model, model)
+    and @ponds.has_fresh_rates()
+    and are_routes(@routes, model)
+  proved require every k in 0..width {
+    if has_bit(moving, k) { has_room(model, @ponds.newts(k), @sources[k]) }
+  }
+
+  claim identical(@ponds.model, model) and @ponds.has_fresh_rates()
+  claim every k in 0..width {
+    newts = (old @ponds).newts(k)
+    @ponds.newts(k)
+      == if has_bit(moving, k) { arrived(model, newts, @sources[k], @route_bits[k]) } else { newts }
+  }
+
   var left = moving
   while left != 0 {
+    invariant identical(@ponds.model, model) and @ponds.has_fresh_rates()
+    invariant every k in 0..width {
+      if has_bit(left, k) { has_bit(moving, k) }
+    }
+
+    invariant every k in 0..width {
+      newts = (old @ponds).newts(k)
+      is_done = has_bit(moving, k) and not has_bit(left, k)
+      @ponds.newts(k)
+        == if is_done { arrived(model, newts, @sources[k], @route_bits[k]) } else { newts }
+    }
+
     k = masks.first_set_bit(left)
     left = masks.clear_first_set_bit(left)
     from = Size(@sources[k])
     to = @routes[from].destination(model, from, @route_bits[k])
+    proof unfold arrived(model, @ponds.newts(k), from, @route_bits[k])
     count = @ponds.count(to, k)
     if count < model.patches[to].capacity {
       @ponds.set_count(to, k, count + 1)

@@ -191,13 +191,14 @@ pub spec fn state_after(model: Model, stream: Stream, events: Int) -> State {
   if earlier.is_over(model) { earlier } else { earlier.next(model) }
 }
 
+pub spec fn State.matches(self, outcome: Outcome) -> Bool {
+  @newts == outcome.newts and @events == outcome.events and identical(@clock, outcome.last_event)
+}
+
 // This is how the run with this stream ends.
 pub spec fn ends_as(model: Model, stream: Stream, outcome: Outcome) -> Bool {
   end = state_after(model, stream, outcome.events)
-  end.is_over(model)
-    and end.newts == outcome.newts
-    and end.events == outcome.events
-    and identical(end.clock, outcome.last_event)
+  end.is_over(model) and end.matches(outcome)
 }
 
 // Without deaths no newt is lost, and without births none is gained, however they move.

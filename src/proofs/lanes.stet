@@ -86,3 +86,226 @@ proof fn lateness_is_right(model: Model, state: State) {
     no_rate_waits_forever(state.clock, state.numbers.logarithm, total, model.years)
   }
 }
+
+spec fn Draws.stream(self, k: Int) -> Stream {
+  require 0 <= k < width
+
+  Stream { a: @a[k], b: @b[k], c: @c[k], d: @d[k] }
+}
+
+spec fn Draws.lane(self, k: Int) -> Numbers {
+  require 0 <= k < width
+
+  picks = Picks { pond: @pond[k], kind: @kind[k], route: @route[k], rest: @stream(k) }
+  Numbers { logarithm: @wait[k], picks }
+}
+
+// These are the stream's next numbers, but the first is still a fraction.
+spec fn is_drawn(stream: Stream, wait: F32, picks: Picks) -> Bool {
+  opaque
+
+  claim if result { rules.is_fraction(wait) }
+
+  rules.is_fraction(wait) and identical(rules.draw(stream), Numbers { logarithm: wait.ln(), picks })
+}
+
+spec fn Draws.are_drawn_from(self, stream: Stream, k: Int) -> Bool {
+  require 0 <= k < width
+
+  is_drawn(stream, @wait[k], @lane(k).picks)
+}
+
+spec fn drawn_in_order(stream: Stream) -> (F32, Picks) {
+  var rest = stream
+  wait = rest.fraction()
+  pond = rest.fraction()
+  kind = rest.fraction()
+  route = rest.next()
+  (wait, Picks { pond, kind, route, rest })
+}
+
+proof fn drawing_in_order(stream: Stream) {
+  claim is_drawn(stream, drawn_in_order(stream).0, drawn_in_order(stream).1)
+}
+
+proof fn adding_bits(lanes: u64, mask: u16, first: Int) {
+  require first == 0 or first == 16 or first == 32 or first == 48
+  claim every k in 0..64 {
+    has_bit(lanes | (u64(mask) <<% first), k) == (has_bit(lanes, k) or has_bit(mask, k - first))
+  }
+}
+
+// The run in one lane.
+spec fn Lanes.state<n>(self, k: Int) -> State {
+  require 0 <= k < width
+
+  State {
+    newts: @ponds.newts(k),
+    numbers: @draws.lane(k),
+    clock: @clock[k],
+    events: @steps - @first_step[k],
+  }
+}
+
+spec fn Lanes.is_sound<n>(self, k: Int) -> Bool {
+  require 0 <= k < width
+
+  if has_bit(@running, k) {
+    is_in_range(@state(k))
+  } else {
+    @clock[k].is_nan() and is_empty(@ponds.newts(k))
+  }
+}
+
+spec fn is_empty(newts: [Int]) -> Bool {
+  every count in newts { count == 0 }
+}
+
+spec fn Lanes.has_waits<n>(self) -> Bool {
+  @ponds.has_fresh_rates() and @ponds.has_fresh_starts() and every k in 0..width {
+    identical(@total_rates[k], @state(k).total_rate(@ponds.model))
+      and identical(@waits[k], @draws.wait[k] / @total_rates[k])
+  }
+}
+
+spec fn are_routes(routes: [Routes], model: Model) -> Bool {
+  routes.size == model.patches.size and every from, its in routes { its.lead_from(model, from) }
+}
+
+spec fn has_room(model: Model, newts: [Int], pond: Int) -> Bool {
+  newts.size == model.patches.size
+    and 0 <= pond < newts.size
+    and newts[pond] < model.patches[pond].capacity
+}
+
+// The newts once one that has left a pond is in another, or back home.
+spec fn arrived(model: Model, newts: [Int], from: Int, bits: u32) -> List<Int> {
+  opaque
+
+  if not has_room(model, newts, from) { return newts }
+  to = rules.destination(model, from, bits)
+  pond = if has_room(model, newts, to) { to } else { from }
+  newts.with_item_at(pond, newts[pond] + 1)
+}
+
+// A lane's event has been taken, except that a newt that has set out isn't in any pond yet.
+spec fn has_taken_event(
+  model: Model,
+  state: State,
+  newts: [Int],
+  clock: F64,
+  source: Int,
+  is_moving: Bool,
+) -> Bool {
+  not state.is_over(model)
+    and identical(clock, state.next_time(model))
+    and 0.0 <= clock <= horizon
+    and is_moving == state.sets_out(model)
+    and (if is_moving { has_room(model, newts, source) })
+    and state.next_newts(model)
+      == if is_moving { arrived(model, newts, source, state.numbers.picks.route) } else { newts }
+}
+
+spec fn is_chosen_right(
+  model: Model,
+  state: State,
+  clock: F64,
+  pond: Int,
+  count: Int,
+  is_moving: Bool,
+) -> Bool {
+  0 <= pond < state.newts.size
+    and count <= room_in(model, pond)
+    and has_taken_event(model, state, state.newts.with_item_at(pond, count), clock, pond, is_moving)
+}
+
+proof fn choice_is_right(
+  model: Model,
+  state: State,
+  pond: Int,
+  count: u32,
+  new_count: u32,
+  is_moving: Bool,
+) {
+  require rules.fits(model.patches, state.newts), state.numbers.are_in_range()
+  require 0 <= pond < state.newts.size, pond == state.source(model), count == state.newts[pond]
+
+  spec terms = terms_in(model, pond)
+  spec birth = terms.birth_rate(to_float(count))
+  spec staying = birth + model.death
+  spec choice = state.numbers.picks.kind * (staying + terms.leaving)
+
+  require new_count == if count == 0 { 0 } else if choice < birth { count +% 1 } else { count -% 1 }
+  require is_moving == (choice >= staying)
+
+  spec newts = state.newts.with_item_at(pond, new_count)
+  claim new_count <= room_in(model, pond) and is_moving == state.sets_out(model)
+  claim if is_moving { has_room(model, newts, pond) }
+  claim state.next_newts(model)
+    == if is_moving { arrived(model, newts, pond, state.numbers.picks.route) } else { newts }
+
+  spec patch = model.patches[pond]
+  prove count > 0
+  prove identical(to_float(count), F32(Int(count)))
+  prove identical(birth, patch.birth_rate(F32(Int(count))))
+  rules.birth_rate_is_bounded(patch, count)
+  rules.kind_has_a_rate(patch, model.death, count, state.numbers.picks.kind)
+  prove birth <= staying and 0.0 <= staying + terms.leaving <= 1e21
+  prove choice >= 0.0
+  unfold rules.kind_of(patch, model.death, count, state.numbers.picks.kind)
+  unfold state.next_newts(model)
+  unfold arrived(model, newts, pond, state.numbers.picks.route)
+}
+
+// What's true between steps.
+spec fn Lanes.is_ready<n>(self, model: Model) -> Bool {
+  identical(@ponds.model, model)
+    and @ponds.has_fresh_rates()
+    and are_routes(@routes, model)
+    and every k in 0..width { @is_sound(k) }
+}
+
+spec fn Lanes.has_ended<n>(self, k: Int, model: Model) -> Bool {
+  require 0 <= k < width
+
+  has_bit(@running, k)
+    and has_stopped(model, @state(k))
+    and identical(@total_rates[k], @state(k).total_rate(model))
+}
+
+spec fn Lanes.keeps_other_lanes<n>(self, before: Lanes<n>, k: Int) -> Bool {
+  every j in 0..width {
+    j == k
+      or (identical(@state(j), before.state(j))
+        and has_bit(@running, j) == has_bit(before.running, j))
+  }
+}
+
+proof fn changing_a_bit(mask: u64, k: Int) {
+  require 0 <= k < 64
+  claim every j in 0..64 {
+    has_bit(mask | (u64(1) <<% k), j) == (has_bit(mask, j) or j == k)
+  }
+
+  claim every j in 0..64 {
+    has_bit(mask & ~(u64(1) <<% k), j) == (has_bit(mask, j) and j != k)
+  }
+}
+
+// Each occupied lane has got partway through its run, or to the end of it if the lane is free.
+spec fn Lanes.are_running<n>(
+  self,
+  occupants: [Int?; width],
+  free: u64,
+  model: Model,
+  seed: u64,
+) -> Bool {
+  every k in 0..width {
+    match occupants[k] {
+      some(number) => has_bit(@running, k)
+        and rules.is_on_course(model, Stream(seed, number), @state(k))
+        and if has_bit(free, k) { @has_ended(k, model) }
+      none => not has_bit(@running, k)
+    }
+  }
+}

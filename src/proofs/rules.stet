@@ -133,3 +133,21 @@ pub proof fn target_is_in(model: Model, newts: [Int], target: F32, pond: Int, en
     )
   }
 }
+
+// The run with this stream gets to this state.
+pub spec fn is_on_course(model: Model, stream: Stream, state: State) -> Bool {
+  state.events >= 0 and identical(state, state_after(model, stream, state.events))
+}
+
+pub proof fn starts_on_course(model: Model, stream: Stream) {
+  claim is_on_course(model, stream, first_state(model, stream))
+
+  unfold state_after(model, stream, 0)
+}
+
+pub proof fn stays_on_course(model: Model, stream: Stream, state: State) {
+  require is_on_course(model, stream, state)
+  claim state.is_over(model) or is_on_course(model, stream, state.next(model))
+
+  unfold state_after(model, stream, state.events + 1)
+}
