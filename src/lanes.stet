@@ -66,6 +66,11 @@ pub fn simulate(model: Model, seed: u64, first: Size, count: Size) -> List<Outco
 
 // Passes on each of those runs' number and outcome as it ends, so that none has to be kept.
 pub fn each_run(model: Model, seed: u64, first: Size, count: Size, handle: fn(Int, Outcome)) {
+  claim before pass_on(number, outcome, _) { is_plain_run(model, seed, number, outcome) }
+  claim before pass_on(_, outcome, _) {
+    rules.fits(model.patches, outcome.newts) and rules.accounts_for_newts(model, outcome.newts)
+  }
+
   if model.patches.all(patch => patch.capacity < 256) {
     fill_lanes<1>(model, seed, first, count, handle)
   } else {
@@ -75,18 +80,25 @@ pub fn each_run(model: Model, seed: u64, first: Size, count: Size, handle: fn(In
 
 // A lane whose run has ended is given the next one, and stays masked out once there are no more.
 fn fill_lanes<n>(model: Model, seed: u64, first: Size, count: Size, handle: fn(Int, Outcome)) {
+  claim before pass_on(number, outcome, _) { is_plain_run(model, seed, number, outcome) }
+  claim before pass_on(_, outcome, _) {
+    rules.fits(model.patches, outcome.newts) and rules.accounts_for_newts(model, outcome.newts)
+  }
+
   var lanes = Lanes.new<n>(model), next: Int = first, free = u64.max_value()
   var occupants: [Int?; width] = [none; width]  // which run each lane is working on
   loop {
     invariant lanes.is_ready(model) and lanes.are_running(occupants, free, model, seed)
+    invariant first <= next <= first + count
 
     while free != 0 {
       invariant lanes.is_ready(model) and lanes.are_running(occupants, free, model, seed)
+      invariant first <= next <= first + count
 
       k = masks.first_set_bit(free)
       free = masks.clear_first_set_bit(free)
       if occupants[k].take() is some(number) {
-        handle(number, lanes.outcome(k, model) else plain.run(model, seed, number))
+        pass_on(number, lanes.finish(k, model, seed, number), handle)
         if next == first + count { lanes.mask_out(k, model) }
       }
 
@@ -115,6 +127,11 @@ fn fill_lanes<n>(model: Model, seed: u64, first: Size, count: Size, handle: fn(I
       }
     }
   }
+}
+
+// A claim can't name the calls of `handle`, so they all go through here.
+inline fn pass_on(number: Int, outcome: Outcome, handle: fn(Int, Outcome)) {
+  handle(number, outcome)
 }
 
 fn Lanes.new<n>(model: Model) -> Lanes<n> {
@@ -168,6 +185,21 @@ fn Lanes.mask_out<n>(edit self, k: Int, model: Model) {
   @clock[k] = F64.nan()
   proof changing_a_bit(@running, k)
   @running &= ~(u64(1) << k)
+}
+
+inline fn Lanes.finish<n>(self, k: Int, model: Model, seed: u64, number: Int) -> Outcome {
+  proved require 0 <= k < width and identical(@ponds.model, model) and @has_ended(k, model)
+  proved require rules.is_on_course(model, Stream(seed, number), @state(k))
+  claim is_plain_run(model, seed, number, result)
+  claim rules.fits(model.patches, result.newts) and rules.accounts_for_newts(model, result.newts)
+
+  outcome = @outcome(k, model) else return plain.run(model, seed, number)
+  proof rules.newts_are_accounted_for(model, Stream(seed, number), outcome.events)
+  proof if plain.run(model, seed, number) returns expected {
+    rules.ends_one_way(model, Stream(seed, number), outcome, expected)
+  }
+
+  outcome
 }
 
 // Returns none if the run may have more events, beyond the horizon.
@@ -538,4 +570,9 @@ simd fn Lanes.finish_moves<n>(edit self, model: Model, moving: u64) {
       @ponds.set_count(from, k, @ponds.count(from, k) + 1)
     }
   }
+}
+
+// The two have the same newts in each pond, the same number of events and the same clock.
+pub spec fn is_plain_run(model: Model, seed: u64, number: Int, outcome: Outcome) -> Bool {
+  if plain.run(model, seed, number) returns expected { identical(outcome, expected) }
 }

@@ -22,7 +22,7 @@ pub fn run(model: Model, seed: u64, number: Int) -> Outcome {
   loop {
     spec state = State { newts, numbers: rules.draw(stream), clock, events }
 
-    invariant fits(model.patches, newts) and events >= 0
+    invariant fits(model.patches, newts) and events >= 0 and 0.0 <= clock <= model.years
     invariant identical(state, rules.state_after(model, start, events))
 
     spec before = state
@@ -38,6 +38,7 @@ pub fn run(model: Model, seed: u64, number: Int) -> Outcome {
     prove identical(next_time, before.next_time(model))
     if next_time > model.years { break }
 
+    proof rules.due_event_has_a_pond(model, before)
     event = choose_event(model, newts, total_rate, edit stream)
     apply(model.patches, edit newts, event)
     prove newts == before.next_newts(model) by { unfold before.next_newts(model) }
@@ -62,18 +63,19 @@ fn choose_event(model: Model, newts: [Int], total_rate: F32, edit stream: Stream
   proved require fits(model.patches, newts)
   spec picks = rules.pick(old stream)
   spec source = rules.pond_at(model, newts, picks.pond * total_rate, newts.size)
+  proved require source >= 0
+  claim never panics
   claim is_possible(result, newts)
   claim stream == picks.rest
 
   // A newt that sets out becomes a move, and nothing else does.
-  claim source >= 0
-    and match rules.kind_of(model.patches[source], model.death, newts[source], picks.kind) {
-      :birth => result is :birth(pond) and pond == source
-      :death => result is :death(pond) and pond == source
-      :move => result is :move(from, to)
-        and from == source
-        and to == rules.destination(model, source, picks.route)
-    }
+  claim match rules.kind_of(model.patches[source], model.death, newts[source], picks.kind) {
+    :birth => result is :birth(pond) and pond == source
+    :death => result is :death(pond) and pond == source
+    :move => result is :move(from, to)
+      and from == source
+      and to == rules.destination(model, source, picks.route)
+  }
 
   proof unfold rules.pick(stream)
 
@@ -90,7 +92,8 @@ fn choose_event(model: Model, newts: [Int], total_rate: F32, edit stream: Stream
 // The ponds' rates are laid end to end, and the last pond to start at or before `target` is chosen.
 // Empty ponds are passed over by their count and not by their rate, so no rounding can choose one.
 fn choose_pond(model: Model, newts: [Int], target: F32) -> Size {
-  proved require fits(model.patches, newts)
+  proved require fits(model.patches, newts) and rules.pond_at(model, newts, target, newts.size) >= 0
+  claim never panics
   claim result < newts.size and newts[result] > 0
   claim result == rules.pond_at(model, newts, target, newts.size)
 

@@ -151,3 +151,46 @@ pub proof fn stays_on_course(model: Model, stream: Stream, state: State) {
 
   unfold state_after(model, stream, state.events + 1)
 }
+
+proof fn stays_over(model: Model, stream: Stream, end: Int, later: Int) {
+  require end <= later, state_after(model, stream, end).is_over(model)
+  claim identical(state_after(model, stream, later), state_after(model, stream, end))
+  decreases later - end
+
+  if end < later {
+    stays_over(model, stream, end, later - 1)
+    unfold state_after(model, stream, later)
+    unfold state_after(model, stream, later - 1)
+  }
+}
+
+pub proof fn ends_one_way(model: Model, stream: Stream, one: Outcome, other: Outcome) {
+  require ends_as(model, stream, one), ends_as(model, stream, other)
+  claim identical(one, other)
+
+  stays_over(model, stream, min(one.events, other.events), max(one.events, other.events))
+}
+
+proof fn first_newts_start_at_zero(model: Model, newts: [Int], target: F32, end: Int) {
+  require fits(model.patches, newts), 0 <= end <= newts.size, target >= 0.0
+  claim pond_at(model, newts, target, end) >= 0 or rate_before(model, newts, end) == 0.0
+  decreases end
+
+  if end > 0 {
+    first_newts_start_at_zero(model, newts, target, end - 1)
+    pond_rate_is_bounded(model.patches[end - 1], model.death, newts[end - 1])
+  }
+}
+
+// With no newts the wait is endless, so an event that comes in time has a pond to happen in.
+pub proof fn due_event_has_a_pond(model: Model, state: State) {
+  require fits(model.patches, state.newts), state.numbers.are_in_range()
+  require 0.0 <= state.clock <= model.years, not state.is_over(model)
+  claim state.source(model) >= 0 and 0.0 <= state.next_time(model) <= model.years
+
+  spec total = state.total_rate(model)
+  starts_rise(model, state.newts, 0, model.patches.size)
+  prove -state.numbers.logarithm / total >= 0.0
+  prove total > 0.0
+  first_newts_start_at_zero(model, state.newts, state.numbers.picks.pond * total, state.newts.size)
+}
