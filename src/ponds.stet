@@ -422,26 +422,25 @@ inline fn store_bytes<n>(edit groups: [Group<n>], firsts: Words, bytes: [Words; 
       }
     }
 
-    group.store_bytes(first, firsts, bytes)
-    first +%= 4
-  }
-}
+    spec words = group.bytes
+    for b in 0..n {
+      invariant every c in 0..n {
+        every k in 0..width {
+          group.bytes[c][k] == if c < b and firsts[k] == first { bytes[c][k] } else { words[c][k] }
+        }
+      }
 
-inline fn Group.store_bytes<n>(edit self, first: u32, firsts: Words, bytes: [Words; n]) {
-  claim every k in 0..width {
-    has_words(@bytes, if firsts[k] == first { bytes } else { old @bytes }, k)
-  }
-
-  for b in 0..n {
-    invariant every c in 0..n {
-      every k in 0..width {
-        @bytes[c][k] == if c < b and firsts[k] == first { bytes[c][k] } else { (old @bytes)[c][k] }
+      for k in 0..width {
+        is_chosen = firsts[k] == first
+        group.bytes[b][k] = if is_chosen { bytes[b][k] } else { group.bytes[b][k] }
       }
     }
 
-    for k in 0..width {
-      @bytes[b][k] = if firsts[k] == first { bytes[b][k] } else { @bytes[b][k] }
+    prove every k in 0..width {
+      has_words(group.bytes, if firsts[k] == first { bytes } else { words }, k)
     }
+
+    first +%= 4
   }
 }
 
