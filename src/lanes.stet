@@ -71,6 +71,12 @@ pub fn each_run(model: Model, seed: u64, first: Size, count: Size, handle: fn(In
     rules.fits(model.patches, outcome.newts) and rules.accounts_for_newts(model, outcome.newts)
   }
 
+  claim before pass_on(number, _, _) {
+    first <= number < first + count and pass_on(number) never called
+  }
+
+  claim every number in first..first + count { pass_on(number) called }
+
   if model.patches.all(patch => patch.capacity < 256) {
     fill_lanes<1>(model, seed, first, count, handle)
   } else {
@@ -85,15 +91,25 @@ fn fill_lanes<n>(model: Model, seed: u64, first: Size, count: Size, handle: fn(I
     rules.fits(model.patches, outcome.newts) and rules.accounts_for_newts(model, outcome.newts)
   }
 
+  claim before pass_on(number, _, _) {
+    first <= number < first + count and pass_on(number) never called
+  }
+
+  claim every number in first..first + count { pass_on(number) called }
+
   var lanes = Lanes.new<n>(model), next: Int = first, free = u64.max_value()
   var occupants: [Int?; width] = [none; width]  // which run each lane is working on
   loop {
     invariant lanes.is_ready(model) and lanes.are_running(occupants, free, model, seed)
-    invariant first <= next <= first + count
+    invariant first <= next <= first + count and are_handed_out(occupants, first, next)
+    invariant next == first + count
+      or every k in 0..width { has_bit(free, k) or occupants[k] is not none }
 
     while free != 0 {
       invariant lanes.is_ready(model) and lanes.are_running(occupants, free, model, seed)
-      invariant first <= next <= first + count
+      invariant first <= next <= first + count and are_handed_out(occupants, first, next)
+      invariant next == first + count
+        or every k in 0..width { has_bit(free, k) or occupants[k] is not none }
 
       k = masks.first_set_bit(free)
       free = masks.clear_first_set_bit(free)

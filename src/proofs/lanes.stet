@@ -309,3 +309,18 @@ spec fn Lanes.are_running<n>(
     }
   }
 }
+
+// Each run before `next` is either in one lane or has been passed on, and no other run is either.
+spec fn are_handed_out(occupants: [Int?; width], first: Int, next: Int) -> Bool {
+  (every pass_on(number, _, _) returned _ { number < next })
+    and (every number in first..next {
+      pass_on(number) called or any k in 0..width { occupants[k] == number }
+    })
+    and every k in 0..width {
+      if occupants[k] is some(number) {
+        first <= number < next
+          and pass_on(number) never called
+          and every j in 0..width { j == k or occupants[j] != number }
+      }
+    }
+}
