@@ -54,17 +54,8 @@ type Lanes<n> {
 // A bit for each lane. If any lane's event would come too late, then no lane takes one.
 data Choices { late: u64, moving: u64 }
 
-// Returns the outcomes of `count` of a seed's runs, starting with number `first`.
-pub fn simulate(model: Model, seed: u64, first: Size, count: Size) -> List<Outcome> {
-  tested claim same as plain.simulate
-  tested claim every outcome in result { rules.fits(model.patches, outcome.newts) }
-
-  var outcomes = List.filled(count, Outcome { newts: [], events: 0, last_event: 0.0 })
-  each_run(model, seed, first, count, (number, outcome) => { outcomes[number - first] = outcome })
-  outcomes
-}
-
-// Passes on each of those runs' number and outcome as it ends, so that none has to be kept.
+// Does `count` of a seed's runs, starting with number `first`. It passes on each one's number and
+// outcome as it ends, so that none has to be kept.
 pub fn each_run(model: Model, seed: u64, first: Size, count: Size, handle: fn(Int, Outcome)) {
   claim before pass_on(number, outcome, _) { is_plain_run(model, seed, number, outcome) }
   claim before pass_on(_, outcome, _) {

@@ -5,6 +5,18 @@ import ./samples { Sketch, newt, pond, trio }
 
 type Count = Int where 0 <= it <= 3 * width
 
+// Collects the runs in order, and compares each with the plain version's.
+fn simulate(model: Model, seed: u64, first: Size, count: Size) -> List<Outcome> {
+  var outcomes: List<Outcome?> = List.filled(count, none)
+  each_run(model, seed, first, count, (number, outcome) => {
+    expect outcomes[number - first] is none and outcome == plain.run(model, seed, number)
+    for at, patch in model.patches { expect 0 <= outcome.newts[at] <= patch.capacity }
+    outcomes[number - first] = outcome
+  })
+
+  outcomes.map(outcome => outcome else panic("a run wasn't passed on"))
+}
+
 test "any small reserve gives the plain version's runs" (
   sketch: Sketch,
   seed: u64,
@@ -13,6 +25,17 @@ test "any small reserve gives the plain version's runs" (
 ) {
   model = sketch.model()
   expect simulate(model, seed, first, count) == plain.simulate(model, seed, first, count)
+}
+
+test "so does any model that the types allow" (drawn: Model, seed: u64, first: Size) {
+  // Its rates can be enormous, so it's given only the time for some dozens of events.
+  fastest = drawn.patches.map(patch => {
+    room = F64(patch.capacity)
+    room * (room * F64(patch.fertility) + F64(drawn.death) + F64(patch.leaving))
+  })
+
+  model = Model { ..drawn, years: min(drawn.years, 50.0 / (fastest.max() else 0.0).abs()) }
+  expect simulate(model, seed, first, 3) == plain.simulate(model, seed, first, 3)
 }
 
 test "runs that die out early and runs that last can share a vector" {
@@ -58,7 +81,7 @@ test "any number of ponds gives the plain version's runs" {
 }
 
 test "rates that are losing digits still give the plain version's runs, given time enough" {
-  rate = each(3e-45, 1e-41, 1e-38, 1e-30)
+  rate = each(3e-45, 1e-41, 1e-38, 1e-30, 1e-20)
   ponds = trio() + [pond(9.0, 9.0, 2, 0)]
   model = Model(ponds, Species { ..newt, birth: 0.0, death: rate, migration: rate }, 1e300)
   expect simulate(model, 4, 0, 500) == plain.simulate(model, 4, 0, 500)
