@@ -284,6 +284,7 @@ inline fn Lanes.step<n>(edit self, model: Model) -> u64 {
 
 simd fn Lanes.find_waits<n>(edit self) {
   proved require @ponds.has_fresh_rates()
+  claim never panics
   claim @ponds.has_same_newts(old @ponds) and @has_waits()
 
   totals = @ponds.add_up_rates()
@@ -297,6 +298,7 @@ simd fn Lanes.take_events<n>(edit self, death: F32, years: F64) -> Choices {
   spec model = old @ponds.model
   proved require identical(death, model.death) and identical(years, min(model.years, horizon))
   proved require @has_waits() and every k in 0..width { @is_sound(k) }
+  claim never panics
   claim if result.late != 0 {
     identical(@ponds, old @ponds) and identical(@clock, old @clock) and every k in 0..width {
       if has_bit(result.late, k) {
@@ -458,6 +460,7 @@ inline fn is_any_after(times: [F64; width], years: F64) -> Bool {
 // The two jobs use different parts of the processor, so they overlap if they take short turns.
 simd fn Lanes.draw_and_store_rates<n>(edit self) {
   proved require @ponds.awaits(@new_rates, 0)
+  claim never panics
   claim @ponds.has_same_newts(old @ponds) and @ponds.has_fresh_rates()
   claim every k in 0..width {
     @route_bits[k] == (old @draws).route[k] and @draws.are_drawn_from((old @draws).stream(k), k)
@@ -521,6 +524,7 @@ inline fn Draws.draw(edit self, first_lane: Int) {
 }
 
 simd fn Draws.take_logarithms(edit self) {
+  claim never panics
   claim every k in 0..width {
     if rules.is_fraction((old @wait)[k]) { identical(@wait[k], (old @wait)[k].ln()) }
   }
@@ -544,6 +548,7 @@ simd fn Lanes.finish_moves<n>(edit self, model: Model, moving: u64) {
     if has_bit(moving, k) { has_room(model, @ponds.newts(k), @sources[k]) }
   }
 
+  claim never panics
   claim identical(@ponds.model, model) and @ponds.has_fresh_rates()
   claim every k in 0..width {
     newts = (old @ponds).newts(k)

@@ -48,6 +48,16 @@ pub data Outcome {
 pub fn Outcome.has_survived(self) -> Bool { @newts.any(count => count > 0) }
 
 pub fn Model.new(ponds: [Pond], species: Species, years: Years) -> Model {
+  // The claims about runs go by the model's capacities and counts, so those must be the reserve's.
+  claim result.patches.size == ponds.size and every at, patch in result.patches {
+    patch.capacity == ponds[at].capacity and patch.newts == ponds[at].newts
+  }
+
+  claim if species.death == 0.0 { result.death == 0.0 }
+  claim if species.birth == 0.0 {
+    every patch in result.patches { patch.fertility == 0.0 }
+  }
+
   // Map references are large, so they're measured from the first pond before they lose digits.
   places = ponds.map(pond => Place {
     x: F32((pond.x - ponds[0].x) / species.range),

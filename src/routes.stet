@@ -59,9 +59,10 @@ pub fn Routes.new(model: Model, from: Size) -> Routes {
 // Returns the pond that a stream's next 32 bits choose, or `from` if there's no other pond.
 pub inline fn Routes.destination(self, model: Model, from: Size, bits: u32) -> Size {
   proved require @lead_from(model, from)
-  claim result < model.patches.size
+  claim result < model.patches.size and (result != from or model.patches.size == 1)
   claim result == rules.destination(model, from, bits)
 
+  proof goes_elsewhere(model, from, bits, model.patches.size)
   proof unfold is_band_right(model, from, Int(bits >> 24), @bands[Int(bits >> 24)])
   chosen = @bands[Int(bits >> 24)]
   if chosen != unsure { return chosen }

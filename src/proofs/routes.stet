@@ -110,3 +110,17 @@ proof fn band_is_right(low: Walk, high: Walk, model: Model, from: Int, band: Int
     ends_at_destination(high, model, from, bits)
   }
 }
+
+// The first other pond starts at 0, so every target reaches it.
+proof fn goes_elsewhere(model: Model, from: Int, bits: u32, end: Int) {
+  require 0 <= from < model.patches.size, 0 <= end <= model.patches.size
+
+  spec target = target_of(model, from, bits)
+  claim rules.route_at(model, from, target, end) != from or end == 0 or (end == 1 and from == 0)
+
+  decreases end
+
+  prove target >= 0.0
+  unfold rules.leaving_before(model, from, 1) 2
+  if end > 0 { goes_elsewhere(model, from, bits, end - 1) }
+}
