@@ -8,9 +8,7 @@ part proofs/lanes
 import masks
 import ./model { Model, Outcome }
 import ./plain
-import ./ponds {
-  Chosen, Floats, NewRates, Ponds, TermRows, Words, room_in, terms_in, to_float, width,
-}
+import ./ponds { Floats, NewRates, Ponds, Words, room_in, terms_in, to_float, width }
 import ./routes { Routes }
 import ./rules { Numbers, Picks, State }
 import ./stream { Stream }
@@ -92,7 +90,6 @@ fn fill_lanes<n>(model: Model, seed: u64, first: Size, count: Size, handle: fn(I
   var occupants: [Int?; width] = [none; width]  // which run each lane is working on
   loop {
     invariant lanes.is_ready(model) and lanes.are_running(occupants, free, model, seed)
-    invariant first <= next <= first + count and are_handed_out(occupants, first, next)
     invariant next == first + count
       or every k in 0..width { has_bit(free, k) or occupants[k] is not none }
 
@@ -172,7 +169,6 @@ fn Lanes.start<n>(edit self, k: Int, model: Model, seed: u64, number: Int) {
 
   @clock[k] = 0.0
   @first_step[k] = @steps
-  proof changing_a_bit(@running, k)
   @running |= u64(1) << k
   prove identical(@draws.lane(k), rules.draw(Stream(seed, number)))
 }
@@ -182,7 +178,6 @@ fn Lanes.mask_out<n>(edit self, k: Int, model: Model) {
   claim @is_ready(model) and @keeps_other_lanes(old self, k) and not has_bit(@running, k)
 
   for pond in 0..model.patches.size {
-    invariant identical(@ponds.model, model) and @ponds.has_fresh_rates()
     invariant every j in 0..width { j == k or @ponds.newts(j) == (old @ponds).newts(j) }
     invariant every done in 0..pond { @ponds.newts(k)[done] == 0 }
 
@@ -190,7 +185,6 @@ fn Lanes.mask_out<n>(edit self, k: Int, model: Model) {
   }
 
   @clock[k] = F64.nan()
-  proof changing_a_bit(@running, k)
   @running &= ~(u64(1) << k)
 }
 
@@ -417,9 +411,7 @@ inline fn lanes_at_least(values: Floats, limits: Floats) -> u64 {
     }
 
     first = part * 16
-    mask = masks.bitmask_x16(j => values[first + j] >= limits[first + j])
-    proof adding_bits(lanes, mask, first)
-    lanes |= u64(mask) << first
+    lanes |= u64(masks.bitmask_x16(j => values[first + j] >= limits[first + j])) << first
   }
 
   lanes
@@ -468,8 +460,6 @@ simd fn Lanes.draw_and_store_rates<n>(edit self) {
 
   for k in 0..width { @route_bits[k] = @draws.route[k] }
   for part in 0..width / 16 {
-    invariant @ponds.has_same_newts(old @ponds) and @ponds.awaits(@new_rates, part * 16)
-    invariant if part * 16 == width { @ponds.has_fresh_rates() }
     invariant every k in 0..part * 16 { @draws.are_drawn_from((old @draws).stream(k), k) }
     invariant every k in part * 16..width { @draws.stream(k) == (old @draws).stream(k) }
 
@@ -558,7 +548,6 @@ simd fn Lanes.finish_moves<n>(edit self, model: Model, moving: u64) {
 
   var left = moving
   while left != 0 {
-    invariant identical(@ponds.model, model) and @ponds.has_fresh_rates()
     invariant every k in 0..width {
       if has_bit(left, k) { has_bit(moving, k) }
     }

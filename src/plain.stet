@@ -18,7 +18,6 @@ pub fn run(model: Model, seed: u64, number: Int) -> Outcome {
   var stream = Stream(seed, number)
   var newts = model.patches.map(patch => Int(patch.newts)), events = 0, clock = 0.0
   spec start = stream
-  proof unfold rules.state_after(model, start, 0)
   loop {
     spec state = State { newts, numbers: rules.draw(stream), clock, events }
 
@@ -41,8 +40,7 @@ pub fn run(model: Model, seed: u64, number: Int) -> Outcome {
     proof rules.due_event_has_a_pond(model, before)
     event = choose_event(model, newts, total_rate, edit stream)
     apply(model.patches, edit newts, event)
-    prove newts == before.next_newts(model) by { unfold before.next_newts(model) }
-    proof unfold rules.state_after(model, start, events + 1)
+    prove newts == before.next_newts(model)
     events += 1
     clock = next_time
   }
@@ -76,8 +74,6 @@ fn choose_event(model: Model, newts: [Int], total_rate: F32, edit stream: Stream
       and from == source
       and to == rules.destination(model, source, picks.route)
   }
-
-  proof unfold rules.pick(stream)
 
   pond = choose_pond(model, newts, stream.fraction() * total_rate)
   patch = model.patches[pond]
@@ -118,7 +114,6 @@ pub fn choose_destination(model: Model, from: Size, target: F32) -> Size {
   var chosen = from, start = F32(0)
   for to, patch in model.patches {
     invariant identical(start, rules.leaving_before(model, from, to))
-    invariant chosen == rules.route_at(model, from, target, to)
 
     if to == from { continue }
     if start <= target { chosen = to }

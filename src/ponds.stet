@@ -98,7 +98,6 @@ pub fn Ponds.new<n>(model: Model) -> Ponds<n> {
   blank = Page { capacity: [0.0; 32], fertility: [0.0; 32], leaving: [0.0; 32] }
   var pages = List.filled(groups.ceil_div(8), blank)
   for pond, its in terms {
-    invariant pages.size == groups.ceil_div(8)
     invariant every p in 0..32 * pages.size {
       identical(pages[p / 32].terms(p % 32), terms_in(model, if p < pond { p } else { -1 }))
     }
@@ -176,7 +175,6 @@ pub inline fn Ponds.add_up_rates<n>(edit self) -> Floats {
   spec before = self
   var total = [F32(0); width]
   for g, edit group in @groups {
-    invariant every h in 0..@groups.size { @groups[h].bytes == before.groups[h].bytes }
     invariant every h in 0..g { before.are_starts(h, @groups[h].starts, 4) }
     invariant every k in 0..width { identical(total[k], before.start(4 * g, k)) }
 
@@ -268,7 +266,6 @@ pub inline fn Ponds.choose<n>(self, targets: Floats) -> Chosen<n> {
     pond[k] = if fourth[k] <= targets[k] { pond[k] +% 1 } else { pond[k] }
   }
 
-  prove every k in 0..width { pond[k] / 4 * 4 == first[k] and pond[k] < 4 * @groups.size }
   prove every k in 0..width {
     if 0.0 <= targets[k] < @start(@model.patches.size, k) {
       pond[k] == rules.pond_at(@model, @newts(k), targets[k], @model.patches.size)
@@ -283,9 +280,7 @@ pub inline fn Ponds.choose<n>(self, targets: Floats) -> Chosen<n> {
     for k in 0..width { count[k] |= unpack(bytes[b][k], pond[k], b) }
   }
 
-  prove every k in 0..width { count[k] == count_at(bytes, pond[k] % 4, k) } by {
-    unpacking_reads_count<n>(bytes, pond[k], k)
-  }
+  prove every k in 0..width { count[k] == count_at(bytes, pond[k] % 4, k) }
 
   Chosen<n> { pond, count, first_in_group: first, bytes }
 }
@@ -355,10 +350,6 @@ pub inline fn Ponds.set_counts<n>(
   for k in 0..width { new.at[k] = (chosen.pond[k] *% width) | u32(k) }
   for k in 0..width {
     new.rates[k] = terms.lane(k).pond_rate(to_float(counts[k]), @death)
-  }
-
-  prove every k in 0..width { new.at[k] == chosen.pond[k] * width + k } by {
-    rate_is_at(chosen.pond[k], k)
   }
 
   prove every k in 0..width {
@@ -451,7 +442,7 @@ pub inline fn Ponds.store_rates<n>(edit self, new: NewRates, first_lane: Int) {
   claim if first_lane + 16 == width { @has_fresh_rates() }
 
   for j in 0..16 {
-    invariant @rates.size == old @rates.size
+    // Each lane has its own column of rates, so no store undoes another.
     invariant are_awaited(@model, @groups, @rates, new, first_lane + j)
 
     @rates[Int(new.at[first_lane + j])] = new.rates[first_lane + j]

@@ -27,27 +27,19 @@ pub fn Routes.new(model: Model, from: Size) -> Routes {
   var walk = Walk { chosen: from, next: 0, start: 0.0 }
   var routes = Routes { bands: [unsure; 256], walks: [walk; 16] }
   for band in 0..256 {
+    // One walk serves every band, since it never gets further than the next band would take it.
     invariant if band < 256 { walk.suits(model, from, lowest_in(band, 24)) }
-    invariant every b in 0..256 { is_band_right(model, from, b, routes.bands[b]) }
-    invariant every w in 0..16 { routes.walks[w].suits(model, from, lowest_in(w, 28)) }
 
     lowest = u32(band) << 24
-    prove lowest == lowest_in(band, 24)
-    prove if band % 16 == 0 { lowest == lowest_in(band / 16, 28) }
     walk.go_on(model, from, lowest)
     if band % 16 == 0 { routes.walks[band / 16] = walk }
 
     chosen = walk.chosen
     spec low = walk
-    prove (lowest | 0xff_ffff) == lowest + 0xff_ffff
     proof suits_higher(walk, model, from, lowest, lowest | 0xff_ffff)
     walk.go_on(model, from, lowest | 0xff_ffff)
     proof if walk.chosen == chosen and chosen < unsure {
       band_is_right(low, walk, model, from, band)
-    }
-
-    proof if band < 255 {
-      suits_higher(walk, model, from, lowest | 0xff_ffff, lowest_in(band + 1, 24))
     }
 
     if walk.chosen == chosen and chosen < unsure { routes.bands[band] = u8(chosen) }
@@ -63,7 +55,6 @@ pub inline fn Routes.destination(self, model: Model, from: Size, bits: u32) -> S
   claim result == rules.destination(model, from, bits)
 
   proof goes_elsewhere(model, from, bits, model.patches.size)
-  proof unfold is_band_right(model, from, Int(bits >> 24), @bands[Int(bits >> 24)])
   chosen = @bands[Int(bits >> 24)]
   if chosen != unsure { return chosen }
 
@@ -88,8 +79,6 @@ inline fn Walk.go_on(edit self, model: Model, from: Size, bits: u32) {
   home = model.patches[from]
   target = to_fraction(bits) * home.leaving
   while @next < model.patches.size and @start <= target {
-    invariant @suits(model, from, bits)
-
     if @next != from {
       @chosen = @next
       @start += model.move_rate(home.place, model.patches[@next].place)

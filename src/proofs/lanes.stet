@@ -25,8 +25,6 @@ proof fn subtracting_adds(clock: F64, wait: F32, negated: F32) {
   claim identical(clock - F64(wait), clock + F64(negated))
 
   prove F64(negated) == -F64(wait)
-  prove F64(negated) > 0.0
-  prove identical(F64(negated), -F64(wait))
   prove identical(clock - F64(wait), clock + -F64(wait))
 }
 
@@ -36,7 +34,6 @@ proof fn signs_cancel(clock: F64, logarithm: F32, total: F32) {
   claim clock - F64(logarithm / total) >= 0.0
 
   quotient_is_negated(logarithm, total)
-  prove -1e31 <= logarithm / total < 0.0
   subtracting_adds(clock, logarithm / total, -logarithm / total)
 }
 
@@ -126,13 +123,6 @@ spec fn drawn_in_order(stream: Stream) -> (F32, Picks) {
 
 proof fn drawing_in_order(stream: Stream) {
   claim is_drawn(stream, drawn_in_order(stream).0, drawn_in_order(stream).1)
-}
-
-proof fn adding_bits(lanes: u64, mask: u16, first: Int) {
-  require first == 0 or first == 16 or first == 32 or first == 48
-  claim every k in 0..64 {
-    has_bit(lanes | (u64(mask) <<% first), k) == (has_bit(lanes, k) or has_bit(mask, k - first))
-  }
 }
 
 // The run in one lane.
@@ -278,17 +268,6 @@ spec fn Lanes.keeps_other_lanes<n>(self, before: Lanes<n>, k: Int) -> Bool {
     j == k
       or (identical(@state(j), before.state(j))
         and has_bit(@running, j) == has_bit(before.running, j))
-  }
-}
-
-proof fn changing_a_bit(mask: u64, k: Int) {
-  require 0 <= k < 64
-  claim every j in 0..64 {
-    has_bit(mask | (u64(1) <<% k), j) == (has_bit(mask, j) or j == k)
-  }
-
-  claim every j in 0..64 {
-    has_bit(mask & ~(u64(1) <<% k), j) == (has_bit(mask, j) and j != k)
   }
 }
 

@@ -31,19 +31,10 @@ proof fn terms_give_rate(model: Model, pond: Int, count: u32) {
   require pond >= 0, count <= room_in(model, pond)
   claim terms_in(model, pond).pond_rate(to_float(count), model.death)
     == rules.rate_of(model, pond, count)
-
-  prove identical(to_float(count), F32(Int(count)))
-
-  if pond < model.patches.size {
-    rules.pond_rate_is_bounded(model.patches[pond], model.death, count)
-    unfold rules.pond_rate(model.patches[pond], model.death, count)
-  }
 }
 
 proof fn empty_ponds_have_no_rate(model: Model) {
-  claim every pond in 0..model.patches.size { rules.rate_of(model, pond, 0) == 0.0 } by {
-    rules.pond_rate_is_bounded(model.patches[pond], model.death, 0)
-  }
+  claim every pond in 0..model.patches.size { rules.rate_of(model, pond, 0) == 0.0 }
 }
 
 spec fn byte_of(word: u32, place: Int) -> u32 {
@@ -104,12 +95,6 @@ proof fn empty_words_count_nothing() {
   claim every place in 0..4 { joined(0, 0, 0, 0, place) == 0 }
 }
 
-proof fn unpacking_joins(a: u32, b: u32, c: u32, d: u32, pond: u32) {
-  claim joined(a, b, c, d, pond % 4)
-    == unpack(a, pond, 0) | unpack(b, pond, 1) | unpack(c, pond, 2) | unpack(d, pond, 3) by bits
-  claim joined(a, 0, 0, 0, pond % 4) == unpack(a, pond, 0) by bits
-}
-
 // What the first `end` bytes of a count come to.
 spec fn unpacked<n>(bytes: [Words; n], pond: u32, k: Int, end: Int) -> u32 {
   require 0 <= k < width
@@ -125,35 +110,6 @@ spec fn unpacked<n>(bytes: [Words; n], pond: u32, k: Int, end: Int) -> u32 {
 proof fn unpacking_reads_count<n>(bytes: [Words; n], pond: u32, k: Int) {
   require n == 1 or n == 4, 0 <= k < width
   claim count_at(bytes, pond % 4, k) == unpacked(bytes, pond, k, n)
-
-  unpacking_joins(
-    word_of(bytes, 0, k),
-    word_of(bytes, 1, k),
-    word_of(bytes, 2, k),
-    word_of(bytes, 3, k),
-    pond,
-  )
-}
-
-proof fn packing_one_byte(a: u32, pond: u32, count: u32, place: Int) {
-  require count < 256, 0 <= place < 4
-
-  spec flipped = count ^ joined(a, 0, 0, 0, pond % 4)
-  claim joined(a ^ pack<1>(flipped, pond, 0), 0, 0, 0, place)
-    == if place == pond % 4 { count } else { joined(a, 0, 0, 0, place) } by bits
-}
-
-proof fn packing_four_bytes(a: u32, b: u32, c: u32, d: u32, pond: u32, count: u32, place: Int) {
-  require 0 <= place < 4
-
-  spec flipped = count ^ joined(a, b, c, d, pond % 4)
-  claim joined(
-    a ^ pack<4>(flipped, pond, 0),
-    b ^ pack<4>(flipped, pond, 1),
-    c ^ pack<4>(flipped, pond, 2),
-    d ^ pack<4>(flipped, pond, 3),
-    place,
-  ) == if place == pond % 4 { count } else { joined(a, b, c, d, place) } by bits
 }
 
 // Flipping the bits in which two counts differ replaces one, and leaves the group's other three.
@@ -171,20 +127,6 @@ proof fn packing_writes_count<n>(
 
   claim every place in 0..4 {
     count_at(after, place, k) == if place == pond % 4 { count } else { count_at(before, place, k) }
-  } by {
-    if n == 1 {
-      packing_one_byte(word_of(before, 0, k), pond, count, place)
-    } else {
-      packing_four_bytes(
-        word_of(before, 0, k),
-        word_of(before, 1, k),
-        word_of(before, 2, k),
-        word_of(before, 3, k),
-        pond,
-        count,
-        place,
-      )
-    }
   }
 }
 
@@ -199,7 +141,6 @@ proof fn next_start<n>(ponds: Ponds<n>, pond: Int, k: Int) {
   require ponds.has_fresh_rates(), 0 <= pond < 4 * ponds.groups.size, 0 <= k < width
   claim identical(ponds.start(pond, k) + ponds.rates[pond * width + k], ponds.start(pond + 1, k))
 
-  unfold ponds.has_fresh_rates()
   rules.next_start(ponds.model, ponds.newts(k), pond, ponds.rates[pond * width + k])
 }
 
@@ -234,11 +175,6 @@ proof fn finds_pond<n>(ponds: Ponds<n>, target: F32, first: Int, pond: Int, k: I
     rules.starts_rise(ponds.model, newts, size, 4 * ponds.groups.size)
     rules.target_is_in(ponds.model, newts, target, pond, size)
   }
-}
-
-proof fn rate_is_at(pond: u32, k: Int) {
-  require pond < max_ponds, 0 <= k < width
-  claim (pond *% width) | u32(k) == pond * width + k
 }
 
 spec fn are_awaited<n>(

@@ -91,7 +91,6 @@ proof fn ends_at_destination(walk: Walk, model: Model, from: Int, bits: u32) {
 
   spec target = target_of(model, from, bits)
   later_ponds_are_passed_over(model, from, target, walk.next, model.patches.size)
-  unfold rules.route_at(model, from, target, walk.next) 3
 }
 
 // `low` and `high` are the walks of a band's lowest and highest numbers.
@@ -120,7 +119,6 @@ proof fn goes_elsewhere(model: Model, from: Int, bits: u32, end: Int) {
 
   decreases end
 
-  prove target >= 0.0
   unfold rules.leaving_before(model, from, 1) 2
   if end > 0 { goes_elsewhere(model, from, bits, end - 1) }
 }

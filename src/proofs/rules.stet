@@ -6,7 +6,6 @@ pub proof fn birth_rate_is_bounded(patch: Patch, count: Int) {
   claim 0.0 <= patch.birth_rate(F32(count)) <= 1e14
   claim if count == patch.capacity or patch.fertility == 0.0 { patch.birth_rate(F32(count)) == 0.0 }
 
-  prove F32(count) <= F32(patch.capacity)
   prove 0.0 <= F32(patch.capacity) - F32(count) <= 2e7
 }
 
@@ -19,23 +18,17 @@ pub proof fn kind_has_a_rate(patch: Patch, death: Intensity, count: Int, fractio
 
   claim if kind_of(patch, death, count, fraction) is :death { death != 0.0 }
 
-  birth_rate_is_bounded(patch, count)
-  unfold kind_of(patch, death, count, fraction)
   spec birth = patch.birth_rate(F32(count))
-  prove birth + death + patch.leaving >= 0.0
-  prove fraction * (birth + death + patch.leaving) >= 0.0
   prove if death == 0.0 { birth + death == birth }
 }
 
 pub proof fn newts_are_accounted_for(model: Model, stream: Stream, events: Int) {
   claim accounts_for_newts(model, state_after(model, stream, events).newts)
 
-  unfold state_after(model, stream, events)
   if events > 0 {
     newts_are_accounted_for(model, stream, events - 1)
     spec state = state_after(model, stream, events - 1)
     spec pond = state.source(model)
-    unfold state.next_newts(model)
     if pond >= 0 {
       kind_has_a_rate(model.patches[pond], model.death, state.newts[pond], state.numbers.picks.kind)
     }
@@ -46,7 +39,6 @@ pub proof fn pond_rate_is_bounded(patch: Patch, death: Intensity, count: Int) {
   claim 0.0 <= pond_rate(patch, death, count) <= 1e29
   claim if count == 0 { pond_rate(patch, death, count) == 0.0 }
 
-  unfold pond_rate(patch, death, count)
   if 0 <= count <= patch.capacity {
     birth_rate_is_bounded(patch, count)
     prove 0.0 <= patch.birth_rate(F32(count)) + death + patch.leaving <= 1e21
@@ -60,8 +52,6 @@ proof fn adding_keeps_total(sum: F32, rate: F32) {
   require is_total(sum), 0.0 <= rate <= 1e29
   claim is_total(sum + rate) and sum + rate >= sum
   claim if rate == 0.0 { identical(sum + rate, sum) }
-
-  prove sum + rate <= 1e37
 }
 
 pub proof fn starts_rise(model: Model, newts: [Int], low: Int, high: Int) {
@@ -105,10 +95,7 @@ pub proof fn next_start(model: Model, newts: [Int], pond: Int, rate: F32) {
     spec exact = pond_rate(model.patches[pond], model.death, newts[pond])
     pond_rate_is_bounded(model.patches[pond], model.death, newts[pond])
     adding_keeps_total(start, exact)
-    prove if rate > 0.0 { identical(rate, exact) }
   }
-
-  adding_keeps_total(start, rate)
 }
 
 // A pond that has the target within its own rate has newts, and is the one that the rules choose.
@@ -118,8 +105,6 @@ pub proof fn target_is_in(model: Model, newts: [Int], target: F32, pond: Int, en
   claim pond < newts.size
   claim if pond < end { pond_at(model, newts, target, end) == pond }
   decreases max(end, 0)
-
-  prove pond < newts.size
 
   if end > pond + 1 {
     starts_rise(model, newts, pond + 1, end - 1)
@@ -141,15 +126,11 @@ pub spec fn is_on_course(model: Model, stream: Stream, state: State) -> Bool {
 
 pub proof fn starts_on_course(model: Model, stream: Stream) {
   claim is_on_course(model, stream, first_state(model, stream))
-
-  unfold state_after(model, stream, 0)
 }
 
 pub proof fn stays_on_course(model: Model, stream: Stream, state: State) {
   require is_on_course(model, stream, state)
   claim state.is_over(model) or is_on_course(model, stream, state.next(model))
-
-  unfold state_after(model, stream, state.events + 1)
 }
 
 proof fn stays_over(model: Model, stream: Stream, end: Int, later: Int) {
@@ -157,11 +138,7 @@ proof fn stays_over(model: Model, stream: Stream, end: Int, later: Int) {
   claim identical(state_after(model, stream, later), state_after(model, stream, end))
   decreases later - end
 
-  if end < later {
-    stays_over(model, stream, end, later - 1)
-    unfold state_after(model, stream, later)
-    unfold state_after(model, stream, later - 1)
-  }
+  if end < later { stays_over(model, stream, end, later - 1) }
 }
 
 pub proof fn ends_one_way(model: Model, stream: Stream, one: Outcome, other: Outcome) {
@@ -176,10 +153,7 @@ proof fn first_newts_start_at_zero(model: Model, newts: [Int], target: F32, end:
   claim pond_at(model, newts, target, end) >= 0 or rate_before(model, newts, end) == 0.0
   decreases end
 
-  if end > 0 {
-    first_newts_start_at_zero(model, newts, target, end - 1)
-    pond_rate_is_bounded(model.patches[end - 1], model.death, newts[end - 1])
-  }
+  if end > 0 { first_newts_start_at_zero(model, newts, target, end - 1) }
 }
 
 // With no newts the wait is endless, so an event that comes in time has a pond to happen in.

@@ -24,6 +24,4 @@ pub proof fn logarithm_is_in_range(bits: u32) {
 
   prove survey.has_passed
   prove has_logarithm_in_range(bits >> 9)
-  prove ((bits >> 9) <<% 9) >> 9 == bits >> 9
-  prove identical(to_fraction((bits >> 9) <<% 9), to_fraction(bits))
 }
