@@ -8,7 +8,7 @@
 
 ## Rules that must always hold
 1. No pond ever holds a negative number of newts, or more than it has room for.
-2. Migration never changes the total number of newts.
+2. Migration never changes the total number of newts, and a moving newt goes to a pond that exists.
 3. Each run exactly matches the plain version with the same random stream, whichever runs are beside
    it.
 4. Births, deaths and moves happen at the rates that README.md gives.
@@ -21,8 +21,8 @@
   needs a number of newts, up to its capacity, and a site's is blank or 0.
 - Blank rows are skipped, and spaces around a cell are ignored, except in the header.
 - The arithmetic sets these limits: a capacity of up to 16,777,216, coordinates within a billion
-  meters of 0, rates of up to a million, a range from 1 meter to a billion, and up to 2^56
-  runs.
+  meters of 0, rates of up to a million, a range from 1 meter to a billion, up to 2^56 runs,
+  and up to 2^26 ponds. More ponds than that would panic, after weeks of working out their rates.
 - A random choice has 2^23 steps, so the odds of a pond with less than about a millionth of all
   events are only roughly right.
 - The intervals are approximate, and with only a handful of runs they can be too narrow.

@@ -81,21 +81,47 @@ slow/studies.sh times two studies. These times are for four cores, and memory pe
 | examples/scattered.csv (40 ponds, 30 sites), `--runs 2000` | 670 million | 0.9 s | 2.0 s |
 
 ## What's proved, and what's tested
-**Proved,** of the plain version alone:
+src/rules.stet says what a run does at each event, and both versions are proved to follow it. The
+lemmas are in src/proofs/.
+
+**Proved,** for any reserve, settings and seed, of the vector code that makes the reports:
+- Each run ends exactly as the plain one does, with the same newts in each pond, the same number of
+  events and the same clock, whichever runs are beside it.
+- Every run of a batch is passed on to be counted, and just once.
+- A moving newt never heads for its own pond, unless there's no other.
+- No stage of an event panics, as it would by looking in a pond that isn't there.
+
+**Proved,** of both versions:
 - No pond ever holds a negative number of newts, or more than its capacity.
-- Carrying out a move from one pond to another never changes the total. That the right event is
-  chosen is only tested.
+- A newt that sets out makes a move, and never a birth or a death. A move never changes the total.
+- A moving newt heads for a pond that exists.
+- With a death rate of 0, a run ends with no fewer newts than it began with. With a birth rate of 0,
+  it ends with no more.
+
+**Where the proofs stop:**
+- They start from a model of the reserve, which is proved to have its ponds' capacities and newts.
+  They end where `lanes.each_run` passes on an outcome.
+- They don't show that a run ever finishes, and say nothing about one that doesn't.
+- The rules use the program's own random numbers, and its formulas for the rates of birth and
+  migration. A mistake in those could leave the proofs true.
+- The prover can't follow a logarithm, so the build works out all 2^23 that a run can take, and the
+  proofs use their range. That takes a few seconds, and stet says that `survey` is slow to work out.
+- They're about the source, and not the instructions that it's compiled to.
 
 **Only tested:**
-- The vector code, which makes the reports, keeps those two rules. They're checked after each of the
-  first events of runs in generated reserves.
-- Each vector run ends exactly as the plain one does, with the same newts in each pond, the same
-  number of events and the same clock. That's tried on generated reserves, and on every run of the
-  example in the built program. `--check` makes that comparison for your own reserve and processor.
+- The processor's own instructions give the plain version's runs. That's tried in the built program,
+  on every run of the example, and on large ponds and hundreds of ponds. `--check` makes that
+  comparison for your own reserve and processor, and is tested to stop at a run that's off by one
+  newt, one event or the last bit of its clock.
 - Runs follow the rates above. They're compared with the exact probabilities for small reserves,
   which are worked out separately.
+- Each option is simulated with its own ponds, its runs are split into batches with none left out,
+  and its survivors are added up correctly.
 - The intervals match published figures, every estimate is printed with one, and close options get
   overlapping ranks.
 - A seed gives the same report on one core as on several, and the same as before the program was
   tuned.
-- Bad files and settings are refused.
+- Files and settings are read correctly, and bad ones are refused.
+
+**Checked at run time:** that every capacity fits in the bytes that the vector code gives a count,
+and that an option has at most 2^26 ponds.
