@@ -129,3 +129,19 @@ test "a report that nobody reads ends the tool with 3" with scenarios {
     expect process.wait_for_exit(1m) == 3
   })
 }
+
+test "mirror-image sites look alike, though the first pond is far away" with scenarios {
+  text = """
+    kind,name,x,y,capacity,newts
+    pond,Far,0,0,1,0
+    pond,Mill,900000000,0,2,2
+    site,East,900000030,0,9,
+    site,North,900000000,30,9,
+    """
+
+  files: [(Str, [u8])] = [("mirror.csv", text)]
+  scenarios.run(main, autostart: false, files: files, () => {
+    report = run_command("mirror.csv --runs 2000 --years 6 --migration 1 --range 20").stdout
+    expect report.contains("Too close to call: 2 options could be the best")
+  })
+}
