@@ -35,3 +35,33 @@ test "the farthest ponds still have a rate, and a tiny one" {
 test "the wait is endless when nothing can happen" {
   expect waiting_time(0.0, each(F32(6e-8), 0.5, 0.999_999_94)) == F64.infinity()
 }
+
+// Two ponds that are a short walk apart, anywhere on the map.
+data Neighbors { x: Inland, y: Inland, east: i8, north: i8 }
+type Inland = Int where -999_999_000 <= it <= 999_999_000
+type Neighborhoods = List<Neighbors> where it.size <= 6
+
+test "newts move at README.md's rate, wherever the ponds are and whatever their order" (
+  map: Neighborhoods,
+  range: Distance,
+) {
+  var ponds = List<Pond>()
+  for pair in map {
+    (x, y) = (F64(pair.x), F64(pair.y))
+    ponds.extend([pond_at(x, y), pond_at(x + F64(pair.east), y + F64(pair.north))])
+  }
+
+  model = Model(ponds, Species { ..newt, range }, 1.0)
+  for from, patch in model.patches {
+    var leaving = 0.0
+    for to, other in model.patches {
+      if to == from { continue }
+      distance = (ponds[from].x - ponds[to].x).hypot(ponds[from].y - ponds[to].y)
+      rate = newt.migration / (1.0 + (distance / range).powi(4))
+      expect F64(model.move_rate(patch.place, other.place)).is_near(rate, rate * 1e-5)
+      leaving += rate
+    }
+
+    expect F64(patch.leaving).is_near(leaving, leaving * 1e-5)
+  }
+}
