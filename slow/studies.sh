@@ -12,5 +12,5 @@ study() {
   test "${found% *}" = "$checksum"
 }
 
-study 1850338633 fenwick --dig 2 --runs 10000
-study 578013159 scattered --runs 2000
+study 4155516621 fenwick --dig 2 --runs 10000
+study 3547594673 scattered --runs 2000

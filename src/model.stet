@@ -32,8 +32,9 @@ pub data Patch {
   leaving: Intensity,    // a newt's rate of setting out, for all other ponds together
 } where newts <= capacity
 
-// A position, in units of the species' range.
-pub data Place { x: F32, y: F32 } where x.is_finite() and y.is_finite()
+// A position, in units of the species' range. Map references are large, so only the difference
+// between two of them may be rounded to an F32.
+pub data Place { x: F64, y: F64 } where x.is_finite() and y.is_finite()
 
 // All that the runs of one option have in common.
 pub data Model { patches: List<Patch>, death: Intensity, migration: Intensity, years: Years }
@@ -58,12 +59,7 @@ pub fn Model.new(ponds: [Pond], species: Species, years: Years) -> Model {
     every patch in result.patches { patch.fertility == 0.0 }
   }
 
-  // Map references are large, so they're measured from the first pond before they lose digits.
-  places = ponds.map(pond => Place {
-    x: F32((pond.x - ponds[0].x) / species.range),
-    y: F32((pond.y - ponds[0].y) / species.range),
-  })
-
+  places = ponds.map(pond => Place { x: pond.x / species.range, y: pond.y / species.range })
   var model = Model {
     patches: [],
     death: F32(species.death),
@@ -94,8 +90,8 @@ pub inline fn Patch.birth_rate(self, newts: F32) -> F32 { @fertility * (F32(@cap
 
 // One newt's rate of setting out from one pond for another.
 pub inline fn Model.move_rate(self, from: Place, to: Place) -> F32 {
-  east = to.x - from.x
-  north = to.y - from.y
+  east = F32(to.x - from.x)
+  north = F32(to.y - from.y)
   distance_squared = east * east + north * north
   @migration / (1.0 + distance_squared * distance_squared)
 }
