@@ -58,3 +58,10 @@ test "among equal options, luck seldom rules one out of first place" {
 
   expect ruled_out < 13 * trials * 5 / 100
 }
+
+test "the pairs of 400 sites are ranked within a test's time limit" {
+  ranked = standings(List.filled_by(80_201, i => 400 + i % 200))
+  expect ranked.size == 80_201
+    and ranked[0].ranks.best == 1
+    and ranked[80_200].ranks.worst == 80_201
+}
