@@ -48,6 +48,27 @@ test "more survivors rank higher, and a rank is within its range" (
   }
 }
 
+// Numbers of survivors that are often the same, and often too close to call.
+type Bunched = Int where 0 <= it <= 12
+
+test "ranks are those of comparing each option with every other" (
+  baseline: Survivors,
+  first: Survivors,
+  rest: List<Bunched>,
+) {
+  survivors = [Int(baseline), first] + rest.map(n => 400 + 20 * n)
+  joint = Confidence.for_all(survivors.size - 1)
+  field = survivors.map(survived => Tally { survived, runs: 1000 }.survival(joint))
+  for standing in standings(survivors) {
+    at = standing.sites[0].to_int() else panic("options are named by their positions")
+    expect standing.ranks == Ranks {
+      best: 1 + field.count(other => other.minus(field[at]).low > 0.0),
+      seen: 1 + survivors.count(other => other > survivors[at]),
+      worst: field.size - field.count(other => field[at].minus(other).low > 0.0),
+    }
+  }
+}
+
 test "among equal options, luck seldom rules one out of first place" {
   var rng = random.new(1), ruled_out = 0
   trials = 200
