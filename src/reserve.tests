@@ -44,3 +44,16 @@ test "a reserve with no newts is refused" {
     each("", header, "{header}pond,Mill,0,0,9,0\nsite,Ash,0,0,5,\n")
   ) fails InvalidReserve { message: "no pond has any newts" }
 }
+
+test "blank rows, spaces around cells and other columns are no reason to refuse a file" {
+  (mill, ash) = ("pond,Mill,0,0,10,4", "site,Ash,0,0,5,")
+  text = each(
+    ",,,,,\n{header}{mill}\n{ash}\n",
+    "{header}{mill}\n  \n{ash}\n",
+    "{header}{mill}\n,,\n{ash}\n",
+    "{header}{mill}\nsite, \"Ash\" , 0, 0, 5,\n",
+    "{header.trim()},notes,notes\n{mill},a,b\n{ash},c,d\n",
+  )
+
+  expect parse(text) == parse("{header}{mill}\n{ash}\n")
+}
