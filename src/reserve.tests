@@ -36,6 +36,8 @@ test complaint {
   "site,Ash,NaN,0,5,"      => "x: must be within a billion meters of 0, on line 3"
   "site,Ash,0,1e10,5,"     => "y: must be within a billion meters of 0, on line 3"
   "lake,Ash,0,0,5,"        => "kind: must be one of the allowed values (pond, site), on line 3"
+  "site,\"Ash,0,0,5,"      => "a quote isn't closed, on line 3"
+  "site,Ash,0,0,5"         => "a row has a different number of cells than the header, on line 3"
   "site,Ash,0,0"           => "a row has a different number of cells than the header, on line 3"
 }
 
@@ -56,4 +58,87 @@ test "blank rows, spaces around cells and other columns are no reason to refuse 
   )
 
   expect parse(text) == parse("{header}{mill}\n{ash}\n")
+}
+
+test "a column that's read can't come twice" {
+  again = each("newts", " newts", "x")
+  expect parse(
+    "{header.trim()},{again}\npond,Mill,0,0,10,4,1\nsite,Ash,0,0,5,,0\n"
+  ) fails InvalidReserve { .. }
+}
+
+// The ways to write a file that mustn't change what it says.
+data Layout { has_mark: Bool, has_crlf: Bool, others: List<Other>, rows: [RowLayout; 4] }
+data RowLayout { blanks_above: List<Blank>, before: Gap, after: Gap, is_quoted: Bool }
+
+table Gap | text: Str {
+  tight   | ""
+  space   | " "
+  wide    | " \t "
+}
+
+table Other | heading: Str | cell: Str {
+  notes     | "notes"      | "deep, \"very\""
+  survey    | "count"      | "3\n\n,,\n4"
+  unnamed   | ""           | "x"
+  spaces    | " "          | ""
+}
+
+table Blank | text: Str {
+  empty     | ""
+  spaces    | " \t"
+  short     | ", ,"
+  full      | ",,,,,"
+  long      | ",,,,,,,,,,,, "
+  quoted    | "\"\",\" \""
+  tall      | "\"\n\",,,,,"
+}
+
+fn RowLayout.write(self, cells: [Str]) -> Text {
+  written = cells.map(cell => {
+    is_quoted = @is_quoted or cell.has(',')
+    inner = if is_quoted { "\"{cell.replace("\"", "\"\"")}\"" } else { "{cell}" }
+    "{@before.text}{inner}{@after.text}"
+  })
+
+  @blanks_above.map(blank => "{blank.text}\n").join("") + written.join(",")
+}
+
+// Writes a pond and two sites, of which the last has this name. It has no final line break.
+fn Layout.write(self, last_name: Str) -> Text {
+  rows: [[Str; 6]; 4] = [
+    ["kind", "name", "x", "y", "capacity", "newts"],
+    ["pond", "Mill", "1", "2", "10", "4"],
+    ["site", "Elm, north", "-3", "4.5", "8", ""],
+    ["site", last_name, "5", "6", "7", "0"],
+  ]
+
+  var lines = List<Text>()
+  for at, row in rows {
+    var cells: List<Str> = @others.map(other => if at == 0 { other.heading } else { other.cell })
+    cells.extend(row)
+    lines.push(@rows[at].write(cells))
+  }
+
+  text = (if @has_mark { "\u{feff}" } else { "" }) + lines.join("\n")
+  if @has_crlf { text.replace("\n", "\r\n") } else { text }
+}
+
+test "a reserve is the same however it's laid out" (layout: Layout) {
+  expect parse(layout.write("Ash")) == Reserve {
+    ponds: [Pond { name: "Mill", x: 1.0, y: 2.0, capacity: 10, newts: 4 }],
+    sites: [
+      Pond { name: "Elm, north", x: -3.0, y: 4.5, capacity: 8, newts: 0 },
+      Pond { name: "Ash", x: 5.0, y: 6.0, capacity: 7, newts: 0 },
+    ],
+  }
+}
+
+test "a mistake is reported on the line where its row starts, whatever the layout" (
+  layout: Layout,
+) {
+  text = layout.write("Mill")
+  line = 1 + text.count("\n") - layout.others.sum(other => other.cell.count("\n"))
+  expected = "the name is already in use, on line {line}"
+  expect (parse(text).sites[1].name catch e { e.message }) == expected
 }
