@@ -19,7 +19,8 @@
 ## Other rules that a user would notice
 - A reserve needs at least one newt and one site. Names must be different and not blank. A pond
   needs a number of newts, up to its capacity, and a site's is blank or 0.
-- Blank rows are skipped, and spaces around a cell are ignored, except in the header.
+- Blank rows are skipped, even above the header, and spaces around a cell are ignored. Only columns
+  that aren't read may share a heading.
 - The arithmetic sets these limits: a capacity of up to 16,777,216, coordinates within a billion
   meters of 0, rates of up to a million, a range from 1 meter to a billion, up to 2^56 runs,
   and up to 2^26 ponds. More ponds than that would panic, after weeks of working out their rates.

@@ -44,14 +44,9 @@ pub fn parse(text: Str) -> Reserve {
 
 fn read_rows(text: Str) -> Reserve {
   var reserve = Reserve { ponds: [], sites: [] }, names = Set<Text>()
-  var reader = csv.named_reader(text, ',')
-  while reader.next() {
-    // Spreadsheets save an empty row as a line of commas.
-    if reader.row.all(cell => cell.is_blank()) { continue }
-
-    row = reader.decode<Row>(csv.RecordOptions { trim_cells: true })
+  for_each_row(text, (row, line) => {
     if row.mistake(names) is some(mistake) {
-      fail InvalidReserve { message: "{mistake}, on line {reader.line}" }
+      fail InvalidReserve { message: "{mistake}, on line {line}" }
     }
 
     names.add(row.name)
@@ -67,9 +62,54 @@ fn read_rows(text: Str) -> Reserve {
       :pond => reserve.ponds.push(pond)
       :site => reserve.sites.push(pond)
     }
-  }
+  })
 
   reserve
+}
+
+// Passes on each row that isn't blank, with the line where it starts.
+fn for_each_row<E>(text: Str, handle: fn(Row, Int) fails E) {
+  strict = csv.repair(text, ',', csv.Leniency { trim_around_quotes: true })
+
+  // Columns that aren't read may share a name, and their cells may be of any size.
+  var reader = csv.named_line_reader_with(csv.Options {
+    header_rules: csv.HeaderRules { duplicate_names: :first },
+    max_row_bytes: strict.size + 1,
+  })
+
+  for line in erase_blank_rows(strict) {
+    match reader.add_line(line) {
+      :need_input => {}
+      :invalid(kind) => fail csv.ParseError { line: reader.error_line(), kind }
+      :row => {
+        refuse_repeats(reader.names)
+        handle(reader.decode<Row>(csv.RecordOptions { trim_cells: true }), reader.line)
+      }
+    }
+  }
+
+  if reader.end() is :invalid(kind) { fail csv.ParseError { line: reader.error_line(), kind } }
+}
+
+fn refuse_repeats(headings: [Text]) {
+  for name in csv.column_names<Row>() {
+    if headings.count(heading => heading.trim() == name) > 1 {
+      fail InvalidReserve { message: "two columns are called {name}" }
+    }
+  }
+}
+
+// A reader skips only empty lines, but spreadsheets save an empty row as a line of commas. Such
+// lines are emptied and not removed, so that the others keep their numbers.
+fn erase_blank_rows(text: Str) -> List<Str> {
+  var lines = text.lines(), reader = csv.line_reader(',')
+  for at in 0..lines.size {
+    if reader.add_line(lines[at]) is :row and reader.row.all(cell => cell.is_blank()) {
+      for blank in reader.line - 1..=at { lines[blank] = "" }
+    }
+  }
+
+  lines
 }
 
 fn Row.mistake(self, names_taken: Set<Text>) -> Str? {

@@ -61,10 +61,16 @@ test "blank rows, spaces around cells and other columns are no reason to refuse 
 }
 
 test "a column that's read can't come twice" {
-  again = each("newts", " newts", "x")
-  expect parse(
-    "{header.trim()},{again}\npond,Mill,0,0,10,4,1\nsite,Ash,0,0,5,,0\n"
-  ) fails InvalidReserve { .. }
+  headings = "kind,name,x,y,capacity,{each("newts", " newts")},{each("newts", " newts")}"
+  expect parse("{headings}\npond,Mill,0,0,10,4,1\nsite,Ash,0,0,5,,0\n") fails InvalidReserve {
+    message: "two columns are called newts",
+  }
+}
+
+test "another column can hold a pond's whole outline" {
+  outline = "1 2,".repeat(300_000)
+  text = "{header.trim()},shape\npond,Mill,0,0,10,4,\"{outline}\"\nsite,Ash,0,0,5,,\n"
+  expect parse(text).sites.size == 1
 }
 
 // The ways to write a file that mustn't change what it says.
