@@ -5,6 +5,20 @@
   Newts have no sex or age, so one newt can restock a pond, which flatters very small populations.
 - **What is an option?** The spec speaks of money for "a pond or two". Here it's digging nothing,
   one site or, on request, two. Every site is taken to cost the same.
+- **Should positions in degrees be refused?** They're read as meters, so every pond seems next door.
+  The example then ranks its worst site first, with no warning. Refusing a reserve that's under a
+  meter across would catch that, but would also refuse one whose ponds are all put at 0, 0 on
+  purpose.
+- **Should rates that are millions of times apart be refused?** They're allowed, and the rarer event
+  is then lost (see "2^23 steps" below). With `--birth 0 --death 0.05 --migration 1e6`, a newt with
+  a pond next door never dies, so digging shows 100% where the truth is the same as for digging
+  nothing. No real newt comes near such rates.
+- **Should there be a least number of runs?** One is allowed. With 2 runs and one useless site,
+  about one seed in eight names a clear winner. From 3 runs up, it was about one in twenty or fewer.
+- **Should a long study show its progress, or be refused?** It prints nothing until it ends, and
+  `--death 0 --years 1e9` would take days.
+- **Should names that look alike in the report be refused?** Names only have to differ in their
+  bytes. A site called `(nothing)`, or `A + B` beside sites A and B, gives two rows with one label.
 
 ## Rules that must always hold
 1. No pond ever holds a negative number of newts, or more than it has room for.
@@ -24,8 +38,9 @@
 - The arithmetic sets these limits: a capacity of up to 16,777,216, coordinates within a billion
   meters of 0, rates of up to a million, a range from 1 meter to a billion, up to 2^56 runs,
   and up to 2^26 ponds. More ponds than that would panic, after weeks of working out their rates.
-- A random choice has 2^23 steps, so the odds of a pond with less than about a millionth of all
-  events are only roughly right.
+- A random choice has 2^23 steps, which limits rule 4. A pond, a kind of event or a destination with
+  less than about a millionth of the odds is chosen only roughly as often as it should be, and one
+  with less than a ten-millionth may never be.
 - The intervals are approximate, and with only a handful of runs they can be too narrow.
 - A newt that's turned back by a full pond still counts as an event.
 - Digging nothing is ranked like any other option. Options that tie share a rank, and are listed

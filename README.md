@@ -45,8 +45,8 @@ rates are invented, so use your own. `--help` lists every setting.
     tmp/newts examples/fenwick.csv --years 50 --birth 0.9 --death 0.7 --migration 0.2 --range 500
 
 ## The reserve
-A CSV file lists the ponds, and the sites where one could be dug. `x` and `y` are in meters, and
-`capacity` is the most newts that a pond can hold. Other columns are ignored.
+A CSV file lists the ponds, and the sites where one could be dug. `x` and `y` are in meters, not
+degrees, and `capacity` is the most newts that a pond can hold. Other columns are ignored.
 
 ```csv
 kind,name,x,y,capacity,newts
@@ -73,7 +73,7 @@ add up the rates, choose the pond and what happens there, work out its new rate 
 clocks. The few newts that move are then placed one by one, from a table of where each random number
 leads (src/routes.stet). A pond's rate is kept until its count changes (src/ponds.stet).
 
-slow/studies.sh times two studies. These times are for four cores, and memory peaks at 2.6 MB.
+slow/studies.sh times two studies. These times are for four cores, and memory peaks at 2.7 MB.
 
 | Study | Events | AVX-512 | AVX2 |
 |-|-|-|-|
@@ -87,7 +87,7 @@ lemmas are in src/proofs/.
 **Proved,** for any reserve, settings and seed, of the vector code that makes the reports:
 - Each run ends exactly as the plain one does, with the same newts in each pond, the same number of
   events and the same clock, whichever runs are beside it.
-- Every run of a batch is passed on to be counted, and just once.
+- Every run that it's asked for is passed on to be counted, and just once.
 - A moving newt never heads for its own pond, unless there's no other.
 - No stage of an event panics, as it would by looking in a pond that isn't there.
 
@@ -100,7 +100,8 @@ lemmas are in src/proofs/.
 
 **Where the proofs stop:**
 - They start from a model of the reserve, which is proved to have its ponds' capacities and newts.
-  They end where `lanes.each_run` passes on an outcome.
+  They don't show that it has the right distances, rates or number of years. They end where
+  `lanes.each_run` passes on an outcome, so they don't cover the figures in the report.
 - They don't show that a run ever finishes, and say nothing about one that doesn't.
 - The rules use the program's own random numbers, and its formulas for the rates of birth and
   migration. A mistake in those could leave the proofs true.
@@ -114,13 +115,13 @@ lemmas are in src/proofs/.
   comparison for your own reserve and processor, and is tested to stop at a run that's off by one
   newt, one event or the last bit of its clock.
 - Runs follow the rates above. They're compared with the exact probabilities for small reserves,
-  which are worked out separately.
+  which are worked out separately. Rates of migration are compared with the formula, for ponds
+  anywhere on the map. Events that are millions of times rarer than others can be lost (NOTES.md).
 - Each option is simulated with its own ponds, its runs are split into batches with none left out,
   and its survivors are added up correctly.
 - The intervals match published figures, every estimate is printed with one, and close options get
-  overlapping ranks.
-- A seed gives the same report on one core as on several, and the same as before the program was
-  tuned.
+  overlapping ranks. Ranking 100,000 options takes seconds at most.
+- A seed gives the same report on one core as on several, and the same as the reports on record.
 - Files and settings are read correctly, and bad ones are refused.
 
 **Checked at run time:** that every capacity fits in the bytes that the vector code gives a count,
