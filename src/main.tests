@@ -145,3 +145,32 @@ test "mirror-image sites look alike, though the first pond is far away" with sce
     expect report.contains("Too close to call: 2 options could be the best")
   })
 }
+
+// Runs the tool on a reserve that has these rows.
+fn run_on(rows: [Str], settings: Str = "") -> CommandResult {
+  scenarios.write_file("reserve.csv", "kind,name,x,y,capacity,newts\n{rows.join("\n")}\n")
+  run_command("reserve.csv {settings}".trim())
+}
+
+const wrong_units = "the reserve is less than 10 meters across: "
+  + "x and y must be in meters, and not degrees or kilometers"
+
+test "positions in degrees are refused" with scenarios {
+  with_tool(() => {
+    result = run_on([
+      "pond,Mill Pond,1.10294,52.30269,44,18",
+      "pond,Horse Pond,1.10705,52.30162,28,10",
+      "site,Long Meadow,1.10529,52.30341,32,",
+      "site,Railway Cutting,1.13526,52.30225,56,",
+    ])
+
+    expect result == refusal(1, wrong_units)
+  })
+}
+
+test "a reserve that's just under 10 meters across is refused" with scenarios {
+  with_tool(() => {
+    expect run_on(["pond,Mill,451000,-5,20,10", "site,Ash,451009.5,4.5,20,"])
+      == refusal(1, wrong_units)
+  })
+}
