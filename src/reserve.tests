@@ -148,3 +148,73 @@ test "a mistake is reported on the line where its row starts, whatever the layou
   expected = "the name is already in use, on line {line}"
   expect (parse(text).sites[1].name catch e { e.message }) == expected
 }
+
+// A position in millionths of the file's unit, so that the tests' own arithmetic is exact.
+data Spot { x: Int, y: Int }
+
+fn six_places(millionths: Int) -> Text {
+  sign = if millionths < 0 { "-" } else { "" }
+  "{sign}{millionths.abs() / 1_000_000}.{(millionths.abs() % 1_000_000).zero_pad(6)}"
+}
+
+// Whether a reserve is refused for its units. Its rows are ponds and sites by turns.
+fn has_wrong_units(spots: [Spot]) -> Bool {
+  var text = "{header}"
+  for at, spot in spots {
+    (kind, newts) = if at % 2 == 0 { ("pond", 1) } else { ("site", 0) }
+    text.add("{kind},{at},{six_places(spot.x)},{six_places(spot.y)},5,{newts}\n")
+  }
+
+  _ = parse(text) catch e {
+    expect e.message.contains("must be in meters")
+    return true
+  }
+
+  false
+}
+
+type Meters = Int where 0 <= it < 10_000
+type Plots = List<(Meters, Meters)> where it.size <= 6
+
+test "a reserve under 10 km across is read in meters, and in no larger unit" (others: Plots) {
+  var plots: List<(Int, Int)> = [(200, 300), (360, 380)]
+  for (x, y) in others { plots.push((x, y)) }
+
+  meters = plots.map(((x, y)) => Spot { x: (451_000 + x) * 1_000_000, y: y * 1_000_000 })
+  kilometers = meters.map(spot => Spot { x: spot.x / 1000, y: spot.y / 1000 })
+  degrees = plots.map(((x, y)) => Spot { x: 1_100_000 + 15 * x, y: 52_300_000 + 9 * y })
+  expect not has_wrong_units(meters) and has_wrong_units(kilometers) and has_wrong_units(degrees)
+}
+
+table Offset | micrometers: Int {
+  level      | 0
+  hair       | 1
+  back       | -5_000_000
+  forward    | 5_000_000
+  nearly_ten | 9_999_999
+  ten        | 10_000_000
+}
+
+type Offsets = List<(Offset, Offset)> where 2 <= it.size <= 5
+type Micrometers = Int where -999_999_000_000_000 <= it <= 999_999_000_000_000
+
+test "a reserve is refused just when its rows differ, and no two are 10 meters apart in x or y" (
+  east: Micrometers,
+  north: Micrometers,
+  offsets: Offsets,
+) {
+  spots = offsets.map(((x, y)) => Spot { x: east + x.micrometers, y: north + y.micrometers })
+  gaps = spots.flat_map(a => spots.map(b => max(a.x - b.x, a.y - b.y)))
+  expect has_wrong_units(spots) == (gaps.any(gap => gap > 0) and gaps.all(gap => gap < 10_000_000))
+}
+
+// In floats, 16.4 - 6.4 is less than 10. That happens where the two ends are rounded differently,
+// which is across a power of two.
+test "a span of exactly 10 is allowed, however its ends are rounded" {
+  (power, sign) = (each(0, 4, 19, 29), each(1, -1))
+  for decimeters in 0..100 {
+    low = sign * ((1 << power) * 1_000_000 - decimeters * 100_000)
+    expect not has_wrong_units([Spot { x: low, y: 0 }, Spot { x: low + sign * 10_000_000, y: 0 }])
+    expect has_wrong_units([Spot { x: 0, y: low }, Spot { x: 0, y: low + sign * 9_999_999 }])
+  }
+}
