@@ -5,10 +5,6 @@
   Newts have no sex or age, so one newt can restock a pond, which flatters very small populations.
 - **What is an option?** The spec speaks of money for "a pond or two". Here it's digging nothing,
   one site or, on request, two. Every site is taken to cost the same.
-- **Should positions in degrees be refused?** They're read as meters, so every pond seems next door.
-  The example then ranks its worst site first, with no warning. Refusing a reserve that's under a
-  meter across would catch that, but would also refuse one whose ponds are all put at 0, 0 on
-  purpose.
 - **Should rates that are millions of times apart be refused?** They're allowed, and the rarer event
   is then lost (see "2^23 steps" below). With `--birth 0 --death 0.05 --migration 1e6`, a newt with
   a pond next door never dies, so digging shows 100% where the truth is the same as for digging
@@ -35,6 +31,8 @@
   needs a number of newts, up to its capacity, and a site's is blank or 0.
 - Blank rows are skipped, even above the header, and spaces around a cell are ignored. Only columns
   that aren't read may share a heading.
+- A span goes by the decimals in the file, so 6.4 to 16.4 is exactly 10. One that falls short only
+  in a coordinate's 16th digit may count as 10 too.
 - The arithmetic sets these limits: a capacity of up to 16,777,216, coordinates within a billion
   meters of 0, rates of up to a million, a range from 1 meter to a billion, up to 2^56 runs,
   and up to 2^26 ponds. More ponds than that would panic, after weeks of working out their rates.

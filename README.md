@@ -54,6 +54,11 @@ pond,Mill Pond,200,300,44,18
 site,Long Meadow,360,380,32,
 ```
 
+A reserve is refused if its ponds and sites together span less than 10 meters in both `x` and `y`,
+since that suggests degrees or kilometers. It's allowed if every row has the very same position.
+Wrong units with a wider span aren't noticed, such as feet, or kilometers for a reserve that's 10 km
+across.
+
 ## The model
 Each newt in a pond that holds `n` newts has these rates, for a year:
 
@@ -122,7 +127,8 @@ lemmas are in src/proofs/.
 - The intervals match published figures, every estimate is printed with one, and close options get
   overlapping ranks. Ranking 100,000 options takes seconds at most.
 - A seed gives the same report on one core as on several, and the same as the reports on record.
-- Files and settings are read correctly, and bad ones are refused.
+- Files and settings are read correctly, and bad ones are refused. The least span is compared with
+  exact arithmetic, for reserves anywhere on the map.
 
 **Checked at run time:** that every capacity fits in the bytes that the vector code gives a count,
 and that an option has at most 2^26 ponds.

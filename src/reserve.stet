@@ -10,6 +10,9 @@ pub type Newts = Int where 0 <= it <= max_capacity
 // A position on a flat map, in meters. The range leaves room for any grid on Earth.
 pub type Coordinate = F64 where -1e9 <= it <= 1e9, "must be within a billion meters of 0"
 
+// A reserve that's narrower than this, in both x and y, is taken to be in some larger unit.
+const min_span = 10.0
+
 pub data Pond { name: Text, x: Coordinate, y: Coordinate, capacity: Capacity, newts: Newts }
   where newts <= capacity
 
@@ -39,7 +42,29 @@ pub fn parse(text: Str) -> Reserve {
     fail InvalidReserve { message: "there are no sites to rank" }
   }
 
+  if is_too_small(reserve.ponds + reserve.sites) {
+    fail InvalidReserve {
+      message: "the reserve is less than {min_span} meters across: "
+        + "x and y must be in meters, and not degrees or kilometers",
+    }
+  }
+
   reserve
+}
+
+// Ponds that all have the very same position were put there on purpose.
+fn is_too_small(ponds: [Pond]) -> Bool {
+  ponds.any(pond => pond.x != ponds[0].x or pond.y != ponds[0].y)
+    and is_narrow(ponds.map(pond => pond.x))
+    and is_narrow(ponds.map(pond => pond.y))
+}
+
+fn is_narrow(coordinates: [Coordinate]) -> Bool {
+  (some(low), some(high)) = (coordinates.min(), coordinates.max()) else return true
+
+  // The file's decimals were rounded as they were read, which leaves 16.4 - 6.4 just short of 10.
+  rounding = F64.epsilon() * max(low.abs(), high.abs())
+  high - low < min_span - rounding
 }
 
 fn read_rows(text: Str) -> Reserve {

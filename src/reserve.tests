@@ -7,19 +7,21 @@ fn complaint(lines: Str) -> Text {
 }
 
 test "ponds and sites are read in order" {
-  text = "{header}site,\"Elm, north\",5.5,-2,8,\n,,,,,\npond, Mill ,0,1,10,10\r\nsite,Ash,1,1,3,0\n"
+  text =
+    "{header}site,\"Elm, north\",15.5,-2,8,\n,,,,,\npond, Mill ,0,1,10,10\r\nsite,Ash,1,1,3,0\n"
   expect parse(text) == Reserve {
     ponds: [Pond { name: "Mill", x: 0.0, y: 1.0, capacity: 10, newts: 10 }],
     sites: [
-      Pond { name: "Elm, north", x: 5.5, y: -2.0, capacity: 8, newts: 0 },
+      Pond { name: "Elm, north", x: 15.5, y: -2.0, capacity: 8, newts: 0 },
       Pond { name: "Ash", x: 1.0, y: 1.0, capacity: 3, newts: 0 },
     ],
   }
 }
 
 test "columns can come in any order, with others among them" {
-  reserve = parse("name,owner,newts,capacity,y,x,kind\nMill,Ann,2,9,1,7,pond\nAsh,Bo,,3,0,0,site\n")
-  expect reserve.ponds == [Pond { name: "Mill", x: 7.0, y: 1.0, capacity: 9, newts: 2 }]
+  reserve =
+    parse("name,owner,newts,capacity,y,x,kind\nMill,Ann,2,9,1,70,pond\nAsh,Bo,,3,0,0,site\n")
+  expect reserve.ponds == [Pond { name: "Mill", x: 70.0, y: 1.0, capacity: 9, newts: 2 }]
 }
 
 test complaint {
@@ -115,7 +117,7 @@ fn Layout.write(self, last_name: Str) -> Text {
   rows: [[Str; 6]; 4] = [
     ["kind", "name", "x", "y", "capacity", "newts"],
     ["pond", "Mill", "1", "2", "10", "4"],
-    ["site", "Elm, north", "-3", "4.5", "8", ""],
+    ["site", "Elm, north", "-30", "4.5", "8", ""],
     ["site", last_name, "5", "6", "7", "0"],
   ]
 
@@ -134,7 +136,7 @@ test "a reserve is the same however it's laid out" (layout: Layout) {
   expect parse(layout.write("Ash")) == Reserve {
     ponds: [Pond { name: "Mill", x: 1.0, y: 2.0, capacity: 10, newts: 4 }],
     sites: [
-      Pond { name: "Elm, north", x: -3.0, y: 4.5, capacity: 8, newts: 0 },
+      Pond { name: "Elm, north", x: -30.0, y: 4.5, capacity: 8, newts: 0 },
       Pond { name: "Ash", x: 5.0, y: 6.0, capacity: 7, newts: 0 },
     ],
   }
