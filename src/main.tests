@@ -174,3 +174,15 @@ test "a reserve that's just under 10 meters across is refused" with scenarios {
       == refusal(1, wrong_units)
   })
 }
+
+test "rates that would lose every death are refused" with scenarios {
+  (settings, option) = each(
+    ("--death 1e-40 --migration 0 --years 1e300", "--death"),
+    ("--death 0.05 --migration 1e6 --years 40 --runs 100", "--migration"),
+  )
+
+  with_tool(() => {
+    expect run_on(["pond,Mill,0,0,20,1", "site,Ash,10,0,20,"], "--birth 0 {settings}")
+      == refusal(2, "{option}: must be 0, or from 0.0001 to 100 (see --help)")
+  })
+}
