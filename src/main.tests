@@ -5,6 +5,7 @@ import tasks
 import server/scenarios { CommandResult, run_command, start_command }
 import ./model { Model, Outcome }
 import ./plain
+import ./samples
 import ./study { Reference }
 
 const pair = """
@@ -184,5 +185,42 @@ test "rates that would lose every death are refused" with scenarios {
   with_tool(() => {
     expect run_on(["pond,Mill,0,0,20,1", "site,Ash,10,0,20,"], "--birth 0 {settings}")
       == refusal(2, "{option}: must be 0, or from 0.0001 to 100 (see --help)")
+  })
+}
+
+// Whether the tool takes these settings. It's given too few years for any to be slow.
+fn is_allowed(settings: Str) -> Bool {
+  result = run_command("pair.csv --years 1e-9 {settings}")
+  expect result.exit_code == 0 or (result.exit_code == 2 and result.stdout == "")
+  result.exit_code == 0
+}
+
+test "at any rates that are allowed, a newt with one pond next door dies in the end"
+    with scenarios {
+  death = each(1e-40, 1e-8, 0.0001, 0.05, 100.0, 1e6)
+  migration = each(0.0, 1e-40, 0.0001, 100.0, 1000.0, 1e6)
+  with_tool(() => {
+    if is_allowed("--runs 10 --birth 0 --death {death} --migration {migration}") {
+      ponds = [samples.pond(0.0, 0.0, 20, 1), samples.pond(10.0, 0.0, 20, 0)]
+      model = Model(ponds, Species { birth: 0.0, death, migration, range: 300.0 }, 30.0 / death)
+      expect not plain.run(model, 1, 0).has_survived()
+    }
+  })
+}
+
+test "each rate may be 0, or from 0.0001 to 100" with scenarios {
+  option = each("--birth", "--death", "--migration")
+  with_tool(() => {
+    for rate in ["0", "0.0", "0.0001", "1e-4", "0.5", "100"] {
+      expect is_allowed("--runs 10 {option} {rate}")
+    }
+
+    for rate in ["-0.0001", "5e-324", "0.0000999999", "100.000001", "1e6", "inf", "NaN"] {
+      expect run_command("pair.csv --years 1e-9 {option} {rate}")
+        == refusal(2, "{option}: must be 0, or from 0.0001 to 100 (see --help)")
+    }
+
+    help = run_command("--help").stdout.lines()
+    expect help.any(line => line.contains(option) and line.contains("0, or 0.0001 to 100"))
   })
 }
