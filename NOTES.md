@@ -5,10 +5,6 @@
   Newts have no sex or age, so one newt can restock a pond, which flatters very small populations.
 - **What is an option?** The spec speaks of money for "a pond or two". Here it's digging nothing,
   one site or, on request, two. Every site is taken to cost the same.
-- **Should rates that are millions of times apart be refused?** They're allowed, and the rarer event
-  is then lost (see "2^23 steps" below). With `--birth 0 --death 0.05 --migration 1e6`, a newt with
-  a pond next door never dies, so digging shows 100% where the truth is the same as for digging
-  nothing. No real newt comes near such rates.
 - **Should there be a least number of runs?** One is allowed. With 2 runs and one useless site,
   about one seed in eight names a clear winner. From 3 runs up, it was about one in twenty or fewer.
 - **Should a long study show its progress, or be refused?** It prints nothing until it ends, and
@@ -21,7 +17,8 @@
 2. Migration never changes the total number of newts, and a moving newt goes to a pond that exists.
 3. Each run exactly matches the plain version with the same random stream, whichever runs are beside
    it.
-4. Births, deaths and moves happen at the rates that README.md gives.
+4. Births, deaths and moves happen at the rates that README.md gives, apart from the very rare
+   events that it says can be lost.
 5. No survival estimate is shown without its uncertainty, and options that are too close to call
    look that way.
 6. The same reserve, settings and seed give the same report, on any number of cores.
@@ -34,11 +31,9 @@
 - A span goes by the decimals in the file, so 6.4 to 16.4 is exactly 10. One that falls short only
   in a coordinate's 16th digit may count as 10 too.
 - The arithmetic sets these limits: a capacity of up to 16,777,216, coordinates within a billion
-  meters of 0, rates of up to a million, a range from 1 meter to a billion, up to 2^56 runs,
-  and up to 2^26 ponds. More ponds than that would panic, after weeks of working out their rates.
-- A random choice has 2^23 steps, which limits rule 4. A pond, a kind of event or a destination with
-  less than about a millionth of the odds is chosen only roughly as often as it should be, and one
-  with less than a ten-millionth may never be.
+  meters of 0, a range from 1 meter to a billion, up to 2^56 runs, and up to 2^26 ponds. More ponds
+  than that would panic, after weeks of working out their rates.
+- A rate that's too small for a float, such as 1e-400, is read as 0, and the report shows it as 0.
 - The intervals are approximate, and with only a handful of runs they can be too narrow.
 - A newt that's turned back by a full pond still counts as an event.
 - Digging nothing is ranked like any other option. Options that tie share a rank, and are listed

@@ -71,6 +71,16 @@ Each newt in a pond that holds `n` newts has these rates, for a year:
 No newt dies on the way, and one that finds the other pond full goes home. A pond on its own settles
 near `capacity × (1 − death / birth)`, until bad luck empties it.
 
+Each of `--birth`, `--death` and `--migration` must be 0, or from 0.0001 to 100. Rare events can
+still be lost inside that limit, because a random choice has only 2^23 steps. One with less than
+about a millionth of the odds is chosen only roughly as often as it should be, and one with less
+than a ten-millionth may never be. That applies to:
+- Deaths and births beside far more moves, whose rates add up over the other ponds. With
+  `--death 0.0001 --migration 100`, one pond next door loses about one death in twenty, which can
+  make a useless site the winner, and thirty ponds next door lose them all.
+- Moves to a pond that's very many ranges away, and births in a huge pond that's nearly full.
+- Anything in a pond with a few newts, while another has millions.
+
 ## How it runs
 Runs use Gillespie's direct method. src/plain.stet does one at a time. src/lanes.stet does 64 side by
 side in vectors, each with its own clock and random stream, and every core does that at once. Vectors
@@ -121,7 +131,7 @@ lemmas are in src/proofs/.
   newt, one event or the last bit of its clock.
 - Runs follow the rates above. They're compared with the exact probabilities for small reserves,
   which are worked out separately. Rates of migration are compared with the formula, for ponds
-  anywhere on the map. Events that are millions of times rarer than others can be lost (NOTES.md).
+  anywhere on the map. Very rare events can be lost, as "The model" says.
 - Each option is simulated with its own ponds, its runs are split into batches with none left out,
   and its survivors are added up correctly.
 - The intervals match published figures, every estimate is printed with one, and close options get

@@ -10,17 +10,39 @@ import ./report
 import ./reserve
 import ./study { Budget, Settings }
 
+// A rate as a warden may give it. The simulation takes a wider range, but loses the rarer events.
+// It's read from text, since cli's own complaint about a float suggests 1e-8.
+data RateSetting { rate: Rate }
+
+RateSetting is Shown {
+  fn text(self) -> Text { "{@rate}" }
+}
+
+RateSetting is FromText {
+  misfit = "must be 0, or from 0.0001 to 100"
+
+  fn read(text: Str) -> RateSetting? {
+    rate = try text.to_float()
+    if rate == 0.0 or 0.0001 <= rate <= 100.0 { RateSetting { rate } } else { none }
+  }
+}
+
 // Ranks new ponds by how much they help newts survive. RESERVE is a CSV file with the columns kind
 // (pond or site), name, x and y (in meters), capacity and newts.
 data Options {
   file: cli.File,
-  dig: Budget = 1,          // how many ponds there's money for
-  runs: Runs = 1000,        // simulated futures for each option
-  years: Years = 100.0,     // how long the newts have to last
-  seed: u64 = 1,            // another seed gives other futures
-  birth: Rate = 1.0,        // a newt's young in a year, with no crowding
-  death: Rate = 0.75,       // a newt's yearly death rate
-  migration: Rate = 0.1,    // a newt's yearly rate of moving to a pond next door
+  dig: Budget = 1,       // how many ponds there's money for
+  runs: Runs = 1000,     // simulated futures for each option
+  years: Years = 100.0,  // how long the newts have to last
+  seed: u64 = 1,         // another seed gives other futures
+
+  // a newt's young in a year, with no crowding (0, or 0.0001 to 100)
+  birth: RateSetting = RateSetting { rate: 1.0 },
+  // a newt's yearly death rate (0, or 0.0001 to 100)
+  death: RateSetting = RateSetting { rate: 0.75 },
+  // a newt's yearly rate of moving to a pond next door (0, or 0.0001 to 100)
+  migration: RateSetting = RateSetting { rate: 0.1 },
+
   range: Distance = 300.0,  // the distance that halves migration
   check: Bool,              // repeat each run without vectors, and stop if one differs
 }
@@ -35,7 +57,12 @@ Options is cli.Cli {
 
 fn Options.settings(self) -> Settings {
   Settings {
-    species: Species { birth: @birth, death: @death, migration: @migration, range: @range },
+    species: Species {
+      birth: @birth.rate,
+      death: @death.rate,
+      migration: @migration.rate,
+      range: @range,
+    },
     years: @years,
     runs: @runs,
     seed: @seed,

@@ -184,7 +184,7 @@ test "rates that would lose every death are refused" with scenarios {
 
   with_tool(() => {
     expect run_on(["pond,Mill,0,0,20,1", "site,Ash,10,0,20,"], "--birth 0 {settings}")
-      == refusal(2, "{option}: must be 0, or from 0.0001 to 100 (see --help)")
+      == refusal(2, "{option} must be 0, or from 0.0001 to 100 (see --help)")
   })
 }
 
@@ -217,7 +217,7 @@ test "each rate may be 0, or from 0.0001 to 100" with scenarios {
 
     for rate in ["-0.0001", "5e-324", "0.0000999999", "100.000001", "1e6", "inf", "NaN"] {
       expect run_command("pair.csv --years 1e-9 {option} {rate}")
-        == refusal(2, "{option}: must be 0, or from 0.0001 to 100 (see --help)")
+        == refusal(2, "{option} must be 0, or from 0.0001 to 100 (see --help)")
     }
 
     help = run_command("--help").stdout.lines()

@@ -3,7 +3,7 @@
 import ./reserve { Capacity, Newts, Pond }
 
 // The ends of these two ranges are far beyond any newt, and keep every F32 sum of rates finite.
-pub type Rate = F64 where 0.0 <= it <= 1e6, "must be from 0 to a million"
+pub type Rate = F64 where 0.0 <= it <= 1e6
 pub type Distance = F64 where 1.0 <= it <= 1e9, "must be from 1 to a billion"
 
 pub type Years = F64 where it > 0.0 and it.is_finite(), "must be more than 0"
