@@ -224,3 +224,14 @@ test "each rate may be 0, or from 0.0001 to 100" with scenarios {
     expect help.any(line => line.contains(option) and line.contains("0, or 0.0001 to 100"))
   })
 }
+
+test "fewer than 10 runs are refused" with scenarios {
+  with_tool(() => {
+    result = run_on(
+      ["pond,Mill,0,0,20,1", "site,Far,90000,0,20,"],
+      "--birth 0 --death 0.1 --years 7 --runs {each(1..10)}",
+    )
+
+    expect result == refusal(2, "--runs must be at least 10, and not too large (see --help)")
+  })
+}
