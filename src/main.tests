@@ -3,8 +3,10 @@ import runtime
 import sim
 import tasks
 import server/scenarios { CommandResult, run_command, start_command }
+import ./estimate { Tally }
 import ./model { Model, Outcome }
 import ./plain
+import ./ranking
 import ./samples
 import ./study { Reference }
 
@@ -233,5 +235,44 @@ test "fewer than 10 runs are refused" with scenarios {
     )
 
     expect result == refusal(2, "--runs must be at least 10, and not too large (see --help)")
+  })
+}
+
+// The chance of each number of survivors, when a run is as likely to survive as not.
+fn coin_tosses(runs: Int) -> List<F64> {
+  var chances: List<F64> = [(0.5).powi(runs)]
+  for heads in 0..runs {
+    chances.push(chances[heads] * F64(runs - heads) / F64(heads + 1))
+  }
+
+  chances
+}
+
+// The exact chance that a report names a winner between two options that are as good as each other.
+fn chance_of_false_winner(runs: Runs) -> F64 {
+  var chance = 0.0
+  for first, first_chance in coin_tosses(runs) {
+    for second, second_chance in coin_tosses(runs) {
+      findings = [first, second].map(survived => {
+        study.Finding { sites: [], tally: Tally { survived, runs }, events: 0 }
+      })
+
+      if ranking.rank(findings)[1].ranks.best > 1 { chance += first_chance * second_chance }
+    }
+  }
+
+  chance
+}
+
+// The aim is 5%, but survivors are whole numbers, so some numbers of runs give up to 7.6%.
+test "no number of runs that's allowed often names a false winner" with scenarios {
+  with_tool(() => {
+    for runs in 1..=30 {
+      if is_allowed("--runs {runs}") { expect chance_of_false_winner(runs) < 0.076 }
+    }
+
+    expect is_allowed("--runs 10")
+    help = run_command("--help").stdout.lines()
+    expect help.any(line => line.contains("--runs") and line.contains("at least 10"))
   })
 }
