@@ -5,8 +5,6 @@
   Newts have no sex or age, so one newt can restock a pond, which flatters very small populations.
 - **What is an option?** The spec speaks of money for "a pond or two". Here it's digging nothing,
   one site or, on request, two. Every site is taken to cost the same.
-- **Should there be a least number of runs?** One is allowed. With 2 runs and one useless site,
-  about one seed in eight names a clear winner. From 3 runs up, it was about one in twenty or fewer.
 - **Should a long study show its progress, or be refused?** It prints nothing until it ends, and
   `--death 0 --years 1e9` would take days.
 - **Should names that look alike in the report be refused?** Names only have to differ in their
@@ -34,7 +32,7 @@
   meters of 0, a range from 1 meter to a billion, up to 2^56 runs, and up to 2^26 ponds. More ponds
   than that would panic, after weeks of working out their rates.
 - A rate that's too small for a float, such as 1e-400, is read as 0, and the report shows it as 0.
-- The intervals are approximate, and with only a handful of runs they can be too narrow.
+- The intervals are approximate, and with few runs they can be a little too narrow.
 - A newt that's turned back by a full pond still counts as an event.
 - Digging nothing is ranked like any other option. Options that tie share a rank, and are listed
   with digging nothing first, then sites in the file's order, then pairs.

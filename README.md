@@ -38,7 +38,7 @@ Too close to call: 5 options could be the best. Try a larger --runs.
   confidence, allowing for how many options it's compared with.
 
 The intervals cover the luck of the runs, and not any error in the model or its rates. The default
-rates are invented, so use your own. `--help` lists every setting.
+rates are invented, so use your own. `--runs` must be at least 10. `--help` lists every setting.
 
     tmp/newts examples/fenwick.csv --dig 2         # rank every pair of sites too
     tmp/newts examples/fenwick.csv --runs 20000    # tell close options apart
@@ -136,6 +136,8 @@ lemmas are in src/proofs/.
   and its survivors are added up correctly.
 - The intervals match published figures, every estimate is printed with one, and close options get
   overlapping ranks. Ranking 100,000 options takes seconds at most.
+- With 10 to 30 runs, two options that each survive half the time get a clear winner in less than
+  8% of studies.
 - A seed gives the same report on one core as on several, and the same as the reports on record.
 - Files and settings are read correctly, and bad ones are refused. The least span is compared with
   exact arithmetic, for reserves anywhere on the map.

@@ -1,7 +1,9 @@
 // What a number of runs says about the chance of survival, and how sure that is.
 
 // A run's number has to fit in a Size.
-pub type Runs = Int where 1 <= it <= 1 << 56
+pub const max_runs = 1 << 56
+
+pub type Runs = Int where 1 <= it <= max_runs
 
 pub data Tally { survived: Int, runs: Runs } where 0 <= survived <= runs
 

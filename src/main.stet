@@ -4,11 +4,14 @@
 import cli
 import io
 import system
-import ./estimate { Runs }
+import ./estimate { max_runs }
 import ./model { Distance, Rate, Species, Years }
 import ./report
 import ./reserve
 import ./study { Budget, Settings }
+
+// With fewer runs, luck alone names a winner too often.
+type RunsSetting = Int where 10 <= it <= max_runs
 
 // A rate as a warden may give it. The simulation takes a wider range, but loses the rarer events.
 // It's read from text, since cli's own complaint about a float suggests 1e-8.
@@ -31,10 +34,10 @@ RateSetting is FromText {
 // (pond or site), name, x and y (in meters), capacity and newts.
 data Options {
   file: cli.File,
-  dig: Budget = 1,       // how many ponds there's money for
-  runs: Runs = 1000,     // simulated futures for each option
-  years: Years = 100.0,  // how long the newts have to last
-  seed: u64 = 1,         // another seed gives other futures
+  dig: Budget = 1,           // how many ponds there's money for
+  runs: RunsSetting = 1000,  // simulated futures for each option
+  years: Years = 100.0,      // how long the newts have to last
+  seed: u64 = 1,             // another seed gives other futures
 
   // a newt's young in a year, with no crowding (0, or 0.0001 to 100)
   birth: RateSetting = RateSetting { rate: 1.0 },

@@ -3,7 +3,7 @@ import runtime
 import sim
 import tasks
 import server/scenarios { CommandResult, run_command, start_command }
-import ./estimate { Tally }
+import ./estimate { Runs, Tally }
 import ./model { Model, Outcome }
 import ./plain
 import ./ranking
@@ -50,7 +50,7 @@ test "each setting reaches the simulation" with scenarios {
 
 test "with money for two ponds, pairs are ranked too" with scenarios {
   with_tool(() => {
-    expect run_command("pair.csv --runs 5 --dig 2").stdout.contains(" Far + Near, by the gate ")
+    expect run_command("pair.csv --runs 10 --dig 2").stdout.contains(" Far + Near, by the gate ")
   })
 }
 
@@ -127,7 +127,7 @@ test "a setting that's out of range is refused" with scenarios {
 
 test "a report that nobody reads ends the tool with 3" with scenarios {
   with_tool(() => {
-    process = start_command("pair.csv --runs 1")
+    process = start_command("pair.csv --runs 10")
     process.close_output()
     expect process.wait_for_exit(1m) == 3
   })
