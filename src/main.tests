@@ -276,3 +276,77 @@ test "no number of runs that's allowed often names a false winner" with scenario
     expect help.any(line => line.contains("--runs") and line.contains("at least 10"))
   })
 }
+
+// A pond and these sites, all in one place.
+fn rows_for(sites: [Str]) -> List<Text> {
+  ["pond,Mill,7,7,4,2"] + sites.map(name => "site,{name},7,7,4,")
+}
+
+fn label_refusal(label: Str) -> CommandResult {
+  refusal(1, "two options would both be shown as \"{label}\", so rename a site")
+}
+
+test "two options with one label are refused, before any run" with scenarios {
+  (sites, dig, label) = each(
+    ("(nothing)", 1, "(nothing)"),
+    ("A,B,A + B", 2, "A + B"),
+    ("A + B,C,A,B + C", 2, "A + B + C"),
+    ("Ash,Ash\u{200f}", 1, "Ash"),
+    ("Ash,Ash \u{200f}", 1, "Ash"),
+    ("A\tB,A\u{1b}B", 1, "A\u{fffd}B"),
+  )
+
+  with_tool(() => {
+    rows = rows_for(sites.split(',').list())
+    expect run_on(rows, "--dig {dig} --runs 10 --years 1") == label_refusal(label)
+    expect run_on(rows, "--dig {dig} --death 0 --years 1e300") == label_refusal(label)
+  })
+}
+
+test "a site may be called A + B when pairs aren't ranked" with scenarios {
+  with_tool(() => {
+    rows: [Str] = ["pond,Mill,7,7,4,2", "site,A,7,7,2,", "site,B,7,7,4,", "site,A + B,7,7,6,"]
+    expect run_on(rows, "--years 5") == CommandResult {
+      exit_code: 0,
+      stdout: """
+        Chance that any newts are left in year 5, with 95% intervals
+        Yearly rates: birth 1, death 0.75, migration 0.1 (halved at 300 m)
+        1,000 runs for each option, 6 events in an average run, seed 1
+
+        Rank  Could be  Dig                 Survival %       Gain in points  10%                    30%
+           1  1-4       A + B      23.8 (21.2 to 26.6)  +3.3 (-0.4 to +7.0)  |             ---o---    |
+           2  1-4       B          23.1 (20.5 to 25.9)  +2.6 (-1.1 to +6.3)  |            ---o---     |
+           3  1-4       A          21.1 (18.6 to 23.8)  +0.6 (-3.0 to +4.2)  |          ---o---       |
+           4  1-4       (nothing)  20.5 (18.1 to 23.2)                       |         ---o---        |
+
+        Too close to call: 4 options could be the best. Try a larger --runs.
+
+        """,
+    }
+  })
+}
+
+test "a study that's right at the limits is reported" with scenarios {
+  with_tool(() => {
+    result = run_on(
+      ["pond,Mill,451000,-5,20,10", "site,Ash,451000,5,20,"],
+      "--birth 100 --death 0.0001 --migration 0 --years 1 --runs 10",
+    )
+
+    expect result == CommandResult {
+      exit_code: 0,
+      stdout: """
+        Chance that any newts are left in year 1, with 95% intervals
+        Yearly rates: birth 100, death 0.0001, migration 0 (halved at 300 m)
+        10 runs for each option, 10 events in an average run, seed 1
+
+        Rank  Could be  Dig                   Survival %        Gain in points  70%                   100%
+           1  1-2       (nothing)  100.0 (72.2 to 100.0)                        | ----------------------o|
+           1  1-2       Ash        100.0 (72.2 to 100.0)  0.0 (-27.8 to +27.8)  | ----------------------o|
+
+        Too close to call: 2 options could be the best. Try a larger --runs.
+
+        """,
+    }
+  })
+}
