@@ -350,3 +350,60 @@ test "a study that's right at the limits is reported" with scenarios {
     }
   })
 }
+
+// What a name can end in, and what a table shows of that.
+table Ending  | typed: Str | shown: Str {
+  bare        | ""         | ""
+  mark        | "\u{200f}" | ""
+  spaced_mark | " \u{61c}" | " "
+  escape      | "\u{1b}"   | "\u{fffd}"
+  override    | "\u{202e}" | "\u{fffd}"
+  zero_width  | "\u{200b}" | "\u{200b}"
+}
+
+table Stem | text: Str {
+  a        | "A"
+  b        | "B"
+  a_and_b  | "A + B"
+  b_and_a  | "B + A"
+  a_and_a  | "A + A"
+  nothing  | "(nothing)"
+  letter_o | "O"
+  zero     | "0"
+}
+
+type SiteNames = List<(Stem, Ending)> where 1 <= it.size <= 6
+
+// Reads the labels from a report's table. Each is followed by a survival figure.
+fn labels_in(report: Str) -> List<Text> {
+  lines = report.lines()
+  start = lines[4].find_bytes("Dig") else panic("the table has no labels")
+  lines[5..lines.size - 2].map(line => {
+    (before_interval, _) = line[start..].cut_text(".")
+    "{before_interval.cut_last(' ').0.trim_end()}"
+  })
+}
+
+test "a reserve is refused just when two rows would have one label" (drawn: SiteNames, dig: Budget)
+    with scenarios {
+  names = Set.of(drawn).keys()
+  shown = names.map(((stem, ending)) => "{stem.text}{ending.shown}")
+  var labels: List<Text> = ["(nothing)"]
+  for at, first in shown {
+    labels.push(first.trim_end())
+    if dig == 2 {
+      labels.append(shown[at + 1..].map(second => "{first} + {second.trim_end()}"))
+    }
+  }
+
+  repeats = labels.filter(label => labels.count(other => other == label) > 1)
+  typed = names.map(((stem, ending)) => "{stem.text}{ending.typed}")
+  with_tool(() => {
+    result = run_on(rows_for(typed), "--dig {dig} --runs 10 --years 1e-9")
+    if repeats.is_empty() {
+      expect result.exit_code == 0 and labels_in(result.stdout).sorted() == labels.sorted()
+    } else {
+      expect repeats.any(label => result == label_refusal(label))
+    }
+  })
+}
