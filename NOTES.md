@@ -7,8 +7,6 @@
   one site or, on request, two. Every site is taken to cost the same.
 - **Should a long study show its progress, or be refused?** It prints nothing until it ends, and
   `--death 0 --years 1e9` would take days.
-- **Should names that look alike in the report be refused?** Names only have to differ in their
-  bytes. A site called `(nothing)`, or `A + B` beside sites A and B, gives two rows with one label.
 
 ## Rules that must always hold
 1. No pond ever holds a negative number of newts, or more than it has room for.
@@ -20,10 +18,15 @@
 5. No survival estimate is shown without its uncertainty, and options that are too close to call
    look that way.
 6. The same reserve, settings and seed give the same report, on any number of cores.
+7. No two rows of a report have the same label.
+8. A refusal comes before any run is simulated, and prints no report.
 
 ## Other rules that a user would notice
 - A reserve needs at least one newt and one site. Names must be different and not blank. A pond
   needs a number of newts, up to its capacity, and a site's is blank or 0.
+- Labels are compared as the table prints them. It leaves out the marks U+200E, U+200F and U+061C,
+  and shows a control character or another change of direction as U+FFFD. Spaces at the end don't
+  count. Names that only look alike, such as `O` and `0`, are allowed.
 - Blank rows are skipped, even above the header, and spaces around a cell are ignored. Only columns
   that aren't read may share a heading.
 - A span goes by the decimals in the file, so 6.4 to 16.4 is exactly 10. One that falls short only

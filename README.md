@@ -59,6 +59,9 @@ since that suggests degrees or kilometers. It's allowed if every row has the ver
 Wrong units with a wider span aren't noticed, such as feet, or kilometers for a reserve that's 10 km
 across.
 
+It's also refused if two of the options asked for would have the same label in the report, as with a
+site called `(nothing)`, or one called `A + B` beside sites A and B with `--dig 2`.
+
 ## The model
 Each newt in a pond that holds `n` newts has these rates, for a year:
 
@@ -138,6 +141,7 @@ lemmas are in src/proofs/.
   overlapping ranks. Ranking 100,000 options takes seconds at most.
 - With 10 to 30 runs, two options that each survive half the time get a clear winner in less than
   8% of studies.
+- No two rows have the same label, and names that only look alike are allowed.
 - A seed gives the same report on one core as on several, and the same as the reports on record.
 - Files and settings are read correctly, and bad ones are refused. The least span is compared with
   exact arithmetic, for reserves anywhere on the map.

@@ -82,6 +82,11 @@ fn main() -> u8 {
   }
 
   settings = options.settings()
+  if report.repeated_label(study.list_options(ground.sites, settings.budget)) is some(label) {
+    message = "two options would both be shown as \"{label}\", so rename a site"
+    return io.report(1, "newts: {system.unquoted_line(message)}")
+  }
+
   io.write_stdout(report.write(study.run(ground, settings), settings)) catch e {
     return io.report(3, "newts: the report is incomplete: {e}")
   }

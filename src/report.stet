@@ -1,8 +1,10 @@
 // Writes a ranking as a table for a terminal.
+import parallel
 import printf
 import unicode
 import ./estimate { Estimate, Runs }
 import ./ranking { Ranks, Standing }
+import ./reserve { Pond }
 import ./study { Finding, Settings }
 
 const chart_width = 24
@@ -33,7 +35,7 @@ fn table_of(standings: [Standing], runs: Runs) -> Text {
     rows.push([
       "{standing.ranks.seen}",
       rank_range(standing.ranks),
-      option_name(standing),
+      option_name(standing.sites),
       percentages(standing.survival, places, signed: false),
       standing.gain.map(gain => percentages(gain, places, signed: true)) else "",
       axis.bar(standing.survival),
@@ -47,8 +49,28 @@ fn rank_range(ranks: Ranks) -> Text {
   if ranks.best == ranks.worst { "{ranks.best}" } else { "{ranks.best}-{ranks.worst}" }
 }
 
-fn option_name(standing: Standing) -> Text {
-  if standing.sites.is_empty() { "(nothing)" } else { standing.sites.join(" + ") }
+fn option_name(sites: [Text]) -> Text {
+  if sites.is_empty() { "(nothing)" } else { sites.join(" + ") }
+}
+
+// An option's name as its row shows it. A table leaves out some characters and replaces others, and
+// spaces at the end of a cell can't be told from its padding.
+fn label(sites: [Text]) -> Text {
+  unicode.format_table([[option_name(sites)]], [:left]).trim_end()
+}
+
+// Returns a label that two of these options would share.
+pub fn repeated_label(options: [List<Pond>]) -> Text? {
+  first_repeat(parallel.filled_by(options.size, at => label(options[at].map(site => site.name))))
+}
+
+fn first_repeat(labels: [Text]) -> Text? {
+  var seen = Set<Str>()
+  for text in labels {
+    if not seen.add(text) { return text }
+  }
+
+  none
 }
 
 // The interval's ends are rounded outward, so that it never looks narrower than it is.
@@ -69,7 +91,7 @@ fn percentages(estimate: Estimate, places: Int, signed: Bool) -> Text {
 fn verdict(standings: [Standing]) -> Text {
   contenders = standings.filter(standing => standing.ranks.best == 1)
   if contenders is [winner] {
-    return "Clearly the best: {printf.replace_control_chars(option_name(winner))}\n"
+    return "Clearly the best: {printf.replace_control_chars(option_name(winner.sites))}\n"
   }
 
   "Too close to call: {contenders.size} options could be the best. Try a larger --runs.\n"

@@ -56,7 +56,7 @@ pub fn run(reserve: Reserve, settings: Settings) -> List<Finding> {
 }
 
 // Pairs come last, so that a larger budget leaves the other options with the same random numbers.
-fn list_options(sites: [Pond], budget: Budget) -> List<List<Pond>> {
+pub fn list_options(sites: [Pond], budget: Budget) -> List<List<Pond>> {
   var options: List<List<Pond>> = [[]]
   for site in sites { options.push([site]) }
   if budget == 2 {
