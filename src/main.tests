@@ -407,3 +407,24 @@ test "a reserve is refused just when two rows would have one label" (drawn: Site
     }
   })
 }
+
+test "a winner whose name ends in a direction mark is named as in its row" with scenarios {
+  with_tool(() => {
+    result = run_on(["pond,Mill,0,0,5,3", "site,Ash\u{200f},30,0,60,"], "--years 20")
+    expect result == CommandResult {
+      exit_code: 0,
+      stdout: """
+        Chance that any newts are left in year 20, with 95% intervals
+        Yearly rates: birth 1, death 0.75, migration 0.1 (halved at 300 m)
+        1,000 runs for each option, 26 events in an average run, seed 1
+
+        Rank  Could be  Dig               Survival %        Gain in points  0%                     20%
+           1  1         Ash        9.5 (7.8 to 11.5)  +8.8 (+6.9 to +10.9)  |         --o--          |
+           2  2         (nothing)   0.7 (0.3 to 1.5)                        |o-                      |
+
+        Clearly the best: Ash
+
+        """,
+    }
+  })
+}
