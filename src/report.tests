@@ -55,3 +55,34 @@ test "every survival figure is printed with an interval around it" (a: u16, b: u
     expect 0.0 <= low <= value <= high <= 100.0 and low < high
   }
 }
+
+// Checks the last line of a report in which these sites are the clear winner.
+fn expect_named_as_in_row(sites: List<Text>) {
+  findings = [
+    Finding { sites: [], tally: Tally { survived: 0, runs: 10 }, events: 0 },
+    Finding { sites, tally: Tally { survived: 10, runs: 10 }, events: 0 },
+  ]
+
+  lines = write(findings, Settings { species: newt, years: 50.0, runs: 10, seed: 9 }).lines()
+  expect lines.size == 9
+  start = lines[4].find_bytes("Dig") else panic("the table has no labels")
+  (cell, _) = lines[5][start..].cut_text("100.0 (72.2 to 100.0)")
+  expect lines[8] == "Clearly the best: {cell.trim_end()}"
+}
+
+test "a winner is named by its row's label, whatever its sites are called" (
+  first: Text,
+  second: Text,
+) {
+  expect_named_as_in_row([first])
+  expect_named_as_in_row([first, second])
+}
+
+test "so is one with any control character, mark or odd space in its name" {
+  for (low, high) in [(0, 0xff), (0x600, 0x61f), (0x2000, 0x206f), (0xfef0, 0xffff)] {
+    for code in low..=high {
+      odd = Char.of(u32(code)) else panic("these are all characters")
+      expect_named_as_in_row(["{odd}A{odd}B"])
+    }
+  }
+}
