@@ -18,7 +18,7 @@
 5. No survival estimate is shown without its uncertainty, and options that are too close to call
    look that way.
 6. The same reserve, settings and seed give the same report, on any number of cores.
-7. No two rows of a report have the same label.
+7. No two rows of a report have the same label, and a winner is named by its row's label.
 8. A refusal comes before any run is simulated, and prints no report.
 
 ## Other rules that a user would notice

@@ -1,6 +1,5 @@
 // Writes a ranking as a table for a terminal.
 import parallel
-import printf
 import unicode
 import ./estimate { Estimate, Runs }
 import ./ranking { Ranks, Standing }
@@ -90,9 +89,7 @@ fn percentages(estimate: Estimate, places: Int, signed: Bool) -> Text {
 
 fn verdict(standings: [Standing]) -> Text {
   contenders = standings.filter(standing => standing.ranks.best == 1)
-  if contenders is [winner] {
-    return "Clearly the best: {printf.replace_control_chars(option_name(winner.sites))}\n"
-  }
+  if contenders is [winner] { return "Clearly the best: {label(winner.sites)}\n" }
 
   "Too close to call: {contenders.size} options could be the best. Try a larger --runs.\n"
 }

@@ -66,7 +66,11 @@ fn expect_named_as_in_row(sites: List<Text>) {
   lines = write(findings, Settings { species: newt, years: 50.0, runs: 10, seed: 9 }).lines()
   expect lines.size == 9
   start = lines[4].find_bytes("Dig") else panic("the table has no labels")
-  (cell, _) = lines[5][start..].cut_text("100.0 (72.2 to 100.0)")
+
+  // The cell ends at the row's last such figure, since a name could have one too.
+  survival = "100.0 (72.2 to 100.0)"
+  pieces = lines[5][start..].split_text(survival).list()
+  cell = pieces[..pieces.size - 1].join(survival)
   expect lines[8] == "Clearly the best: {cell.trim_end()}"
 }
 
