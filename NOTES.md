@@ -1,12 +1,10 @@
 # Notes
 
 ## Open questions about the spec
-- **What counts as survival?** The spec doesn't say. Here it's at least one newt alive at the end.
-  Newts have no sex or age, so one newt can restock a pond, which flatters very small populations.
-- **What is an option?** The spec speaks of money for "a pond or two". Here it's digging nothing,
-  one site or, on request, two. Every site is taken to cost the same.
-- **Should a long study show its progress, or be refused?** It prints nothing until it ends, and
-  `--death 0 --years 1e9` would take days.
+- **Should rates that are a million times apart be refused too?** The limits allow
+  `--birth 0 --death 0.0001 --migration 100`, which still loses deaths. With one newt, a site 10
+  meters away, `--years 2000` and `--runs 50000`, the useless site is "Clearly the best", at 82.7%
+  against a true 81.9%. No real newt comes near such rates.
 
 ## Rules that must always hold
 1. No pond ever holds a negative number of newts, or more than it has room for.
@@ -22,6 +20,11 @@
 8. A refusal comes before any run is simulated, and prints no report.
 
 ## Other rules that a user would notice
+- Survival is at least one newt alive at the end. Newts have no sex or age, so one newt can restock
+  a pond, which flatters very small populations.
+- An option is digging nothing, one site or, on request, two. `--dig` counts ponds, whatever they'd
+  cost.
+- A long study is neither refused nor shows its progress. It prints nothing until it ends.
 - A reserve needs at least one newt and one site. Names must be different and not blank. A pond
   needs a number of newts, up to its capacity, and a site's is blank or 0.
 - Labels are compared as the table prints them. It leaves out the marks U+200E, U+200F and U+061C,
