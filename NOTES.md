@@ -1,16 +1,14 @@
 # Notes
 
 ## Open questions about the spec
-- **Should rates that are a million times apart be refused too?** The limits allow
-  `--birth 0 --death 0.0001 --migration 100`, which still loses deaths. With one newt, a site 10
-  meters away, `--years 2000` and `--runs 50000`, the useless site is "Clearly the best", at 82.7%
-  against a true 81.9%. No real newt comes near such rates.
+None.
 
 ## Rules that must always hold
-1. No pond ever holds a negative number of newts, or more than it has room for.
+1. No pond ever holds a negative number of newts, or more than it has room for, with or without
+   droughts.
 2. Migration never changes the total number of newts, and a moving newt goes to a pond that exists.
 3. Each run exactly matches the plain version with the same random stream, whichever runs are beside
-   it.
+   it, and with or without droughts.
 4. Births, deaths and moves happen at the rates that README.md gives, apart from the very rare
    events that it says can be lost.
 5. No survival estimate is shown without its uncertainty, and options that are too close to call
@@ -18,6 +16,12 @@
 6. The same reserve, settings and seed give the same report, on any number of cores.
 7. No two rows of a report have the same label, and a winner is named by its row's label.
 8. A refusal comes before any run is simulated, and prints no report.
+9. A drought never adds or moves a newt, never touches a pond that doesn't dry, and never dries one
+   pond while sparing another that dries as often or more.
+10. Each pond dries as often as its `dries` says, whatever the newts are doing, however many there
+    are, and whichever sites are dug. No drought is ever lost as a rare event.
+11. If nothing dries, or the toll is 0, the report is the one for the same reserve with no `dries`
+    column, byte for byte, and comes as quickly.
 
 ## Other rules that a user would notice
 - Survival is at least one newt alive at the end. Newts have no sex or age, so one newt can restock
@@ -37,7 +41,11 @@
 - The arithmetic sets these limits: a capacity of up to 16,777,216, coordinates within a billion
   meters of 0, a range from 1 meter to a billion, up to 2^56 runs, and up to 2^26 ponds. More ponds
   than that would panic, after weeks of working out their rates.
-- A rate that's too small for a float, such as 1e-400, is read as 0, and the report shows it as 0.
+- A rate or a `dries` that's too small for a float, such as 1e-400, is read as 0, and the report
+  shows such a rate as 0.
+- A bad `dries` is refused even with `--toll 0`.
+- The report's line about droughts counts the file's rows, so it includes ponds with no newts. Its
+  words are always plural, and its numbers have no commas.
 - The intervals are approximate, and with few runs they can be a little too narrow.
 - A newt that's turned back by a full pond still counts as an event.
 - Digging nothing is ranked like any other option. Options that tie share a rank, and are listed
