@@ -10,11 +10,20 @@ pub type Newts = Int where 0 <= it <= max_capacity
 // A position on a flat map, in meters. The range leaves room for any grid on Earth.
 pub type Coordinate = F64 where -1e9 <= it <= 1e9, "must be within a billion meters of 0"
 
+// How many times a pond dries out in an average century.
+pub type Dryness = F64 where it == 0.0 or 0.01 <= it <= 100.0, "must be 0, or from 0.01 to 100"
+
 // A reserve that's narrower than this, in both x and y, is taken to be in some larger unit.
 const min_span = 10.0
 
-pub data Pond { name: Text, x: Coordinate, y: Coordinate, capacity: Capacity, newts: Newts }
-  where newts <= capacity
+pub data Pond {
+  name: Text,
+  x: Coordinate,
+  y: Coordinate,
+  capacity: Capacity,
+  newts: Newts,
+  dries: Dryness = 0.0,
+} where newts <= capacity
 
 // Each site is the empty pond that digging there would make.
 pub data Reserve { ponds: List<Pond>, sites: List<Pond> }
@@ -22,7 +31,17 @@ pub data Reserve { ponds: List<Pond>, sites: List<Pond> }
 pub data InvalidReserve { message: Text }
 
 type Kind = pond | site
-data Row { kind: Kind, name: Text, x: Coordinate, y: Coordinate, capacity: Capacity, newts: Newts? }
+
+data Row {
+  kind: Kind,
+  name: Text,
+  x: Coordinate,
+  y: Coordinate,
+  capacity: Capacity,
+  newts: Newts?,
+  dries: Dryness?,
+}
+
 Row is csv.Csv
 
 pub fn parse(text: Str) -> Reserve {
@@ -81,6 +100,7 @@ fn read_rows(text: Str) -> Reserve {
       y: row.y,
       capacity: row.capacity,
       newts: row.newts else 0,
+      dries: row.dries else 0.0,
     }
 
     match row.kind {
@@ -102,13 +122,14 @@ fn for_each_row<E>(text: Str, handle: fn(Row, Int) fails E) {
     max_row_bytes: strict.size + 1,
   })
 
+  cells = csv.RecordOptions { trim_cells: true, allow_missing: ["dries"] }
   for line in erase_blank_rows(strict) {
     match reader.add_line(line) {
       :need_input => {}
       :invalid(kind) => fail csv.ParseError { line: reader.error_line(), kind }
       :row => {
         refuse_repeats(reader.names)
-        handle(reader.decode<Row>(csv.RecordOptions { trim_cells: true }), reader.line)
+        handle(reader.decode<Row>(cells), reader.line)
       }
     }
   }

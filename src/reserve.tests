@@ -69,6 +69,36 @@ test "a column that's read can't come twice" {
   }
 }
 
+// A reserve whose pond and site both have this in their `dries` cells.
+fn with_dries(cell: Str) -> Text {
+  "{header.trim()}, dries\npond,Mill,0,0,10,4,{cell}\nsite,Ash,0,0,5,,{cell}\n"
+}
+
+test "ponds and sites may dry never, or from 0.01 to 100 times a century" {
+  (cell, dries) = each(
+    ("", 0.0),
+    (" ", 0.0),
+    ("0", 0.0),
+    ("0.0", 0.0),
+    ("0.01", 0.01),
+    (" 12.5 ", 12.5),
+    ("100", 100.0),
+  )
+  reserve = parse(with_dries(cell))
+  expect reserve.ponds[0].dries == dries and reserve.sites[0].dries == dries
+}
+
+test "any other figure for drying is refused, with its column and its line" {
+  cell = each("sometimes", "20%", "-1", "5e-324", "0.00999", "100.000001", "inf", "NaN")
+  message = parse(with_dries(cell)).ponds[0].name catch e { e.message }
+  expect message.trim().starts_with("dries: must be ") and message.ends_with(", on line 2")
+}
+
+test "dries can't come twice" {
+  text = "{header.trim()},dries,dries\npond,Mill,0,0,10,4,1,1\nsite,Ash,0,0,5,,,\n"
+  expect parse(text) fails InvalidReserve { message: "two columns are called dries" }
+}
+
 test "another column can hold a pond's whole outline" {
   outline = "1 2,".repeat(300_000)
   text = "{header.trim()},shape\npond,Mill,0,0,10,4,\"{outline}\"\nsite,Ash,0,0,5,,\n"
