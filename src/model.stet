@@ -1,6 +1,7 @@
 // The rates of births, deaths and moves. The plain and the vector simulation both take their
 // arithmetic from here, so that they round alike.
-import ./reserve { Capacity, Newts, Pond }
+import ./reserve { Capacity, Dryness, Newts, Pond }
+import ./toll { Toll }
 
 // The ends of these two ranges are far beyond any newt, and keep every F32 sum of rates finite.
 pub type Rate = F64 where 0.0 <= it <= 1e6
@@ -8,12 +9,15 @@ pub type Distance = F64 where 1.0 <= it <= 1e9, "must be from 1 to a billion"
 
 pub type Years = F64 where it > 0.0 and it.is_finite(), "must be more than 0"
 
+pub const default_toll = 90
+
 // Rates are for one newt in one year.
 pub data Species {
   birth: Rate,  // in an empty pond
   death: Rate,
   migration: Rate,  // to a pond that's right next door
   range: Distance,  // the meters at which migration is halved
+  toll: Toll = default_toll,
 }
 
 // A rate as the simulation sees it. None is negative, so a running total of them never falls, which
@@ -30,6 +34,7 @@ pub data Patch {
   place: Place,
   fertility: Fertility,  // a newt's birth rate for each free place in the pond
   leaving: Intensity,    // a newt's rate of setting out, for all other ponds together
+  dries: Dryness,
 } where newts <= capacity
 
 // A position, in units of the species' range. Map references are large, so only the difference
@@ -37,7 +42,13 @@ pub data Patch {
 pub data Place { x: F64, y: F64 } where x.is_finite() and y.is_finite()
 
 // All that the runs of one option have in common.
-pub data Model { patches: List<Patch>, death: Intensity, migration: Intensity, years: Years }
+pub data Model {
+  patches: List<Patch>,
+  death: Intensity,
+  migration: Intensity,
+  toll: Toll,
+  years: Years,
+}
 
 // How one run ended.
 pub data Outcome {
@@ -54,6 +65,9 @@ pub fn Model.new(ponds: [Pond], species: Species, years: Years) -> Model {
     patch.capacity == ponds[at].capacity and patch.newts == ponds[at].newts
   }
 
+  claim result.toll == species.toll
+    and every at, patch in result.patches { patch.dries == ponds[at].dries }
+
   claim if species.death == 0.0 { result.death == 0.0 }
   claim if species.birth == 0.0 {
     every patch in result.patches { patch.fertility == 0.0 }
@@ -64,6 +78,7 @@ pub fn Model.new(ponds: [Pond], species: Species, years: Years) -> Model {
     patches: [],
     death: F32(species.death),
     migration: F32(species.migration),
+    toll: species.toll,
     years,
   }
 
@@ -79,10 +94,18 @@ pub fn Model.new(ponds: [Pond], species: Species, years: Years) -> Model {
       place: places[from],
       fertility: F32(species.birth / F64(pond.capacity)),
       leaving,
+      dries: pond.dries,
     })
   }
 
   model
+}
+
+// How often a pond dries, in a century. Droughts that could kill no newt aren't simulated at all.
+pub inline fn Model.dryness(self, pond: Size) -> Dryness {
+  require pond < @patches.size
+
+  if @toll == 0 { 0.0 } else { @patches[pond].dries }
 }
 
 // One newt's birth rate. Crowding lowers it in a straight line, to 0 in a full pond.
