@@ -28,7 +28,41 @@ fn transitions(ponds: [Pond], species: Species, state: State) -> List<Transition
     }
   }
 
+  // The droughts that dry the ponds with one figure, but not those with the next figure down.
+  var lower = 0.0
+  for figure in ponds.map(pond => pond.dries).sorted_by(figure => figure) {
+    if figure == lower { continue }
+    all.append(droughts(ponds, species, state, figure, (figure - lower) / 100.0))
+    lower = figure
+  }
+
   all
+}
+
+// All that can come of drying the ponds that have at least this figure, taken a newt at a time.
+fn droughts(
+  ponds: [Pond],
+  species: Species,
+  state: State,
+  least: F64,
+  rate: F64,
+) -> List<Transition> {
+  dying = F64(species.toll) / 100.0
+  var rates = Map.of_pairs([(state, rate)])
+  for i, pond in ponds {
+    if pond.dries < least { continue }
+    for _ in 0..state[i] {
+      var next = Map<State, F64>()
+      for so_far, its_rate in rates {
+        next.get_or_insert(so_far, 0.0) += its_rate * (1.0 - dying)
+        next.get_or_insert(changed(so_far, i, -1), 0.0) += its_rate * dying
+      }
+
+      rates = next
+    }
+  }
+
+  rates.map((next, its_rate) => Transition { next, rate: its_rate })
 }
 
 fn changed(state: State, pond: Int, change: Int) -> State {
@@ -39,7 +73,8 @@ fn changed(state: State, pond: Int, change: Int) -> State {
 // random, faster than any state changes, and each tick takes a transition or does nothing.
 pub fn chances(ponds: [Pond], species: Species, years: F64) -> Map<State, F64> {
   fastest_newt = species.birth + species.death + species.migration * F64(ponds.size)
-  tick_rate = F64(ponds.sum(pond => pond.capacity)) * fastest_newt
+  tick_rate =
+    F64(ponds.sum(pond => pond.capacity)) * fastest_newt + ponds.sum(pond => pond.dries) / 100.0
   var after_ticks = Map.of_pairs([(ponds.map(pond => Int(pond.newts)), 1.0)])
   var answer = Map<State, F64>(), ticks = 0, weight = (-tick_rate * years).exp(), covered = 0.0
   while covered < 1.0 - 1e-9 {

@@ -9,9 +9,11 @@ import masks
 import ./model { Model, Outcome }
 import ./plain
 import ./ponds { Floats, NewRates, Ponds, Words, room_in, terms_in, to_float, width }
+import ./reserve { Dryness }
 import ./routes { Routes }
 import ./rules { Numbers, Picks, State }
 import ./stream { Stream }
+import ./weather { Weather }
 
 // A fraction of a total rate is less than the total, as Ponds.choose needs, unless the total is so
 // small that it's losing digits. The wait for that event is always longer than this many years, so
@@ -38,8 +40,11 @@ type Lanes<n> {
   draws: Draws = Draws {},
   clock: [F64; width] = [F64.nan(); width],
   running: u64 = 0,  // a bit for each lane
-  steps: Int = 0,    // in each, every running lane takes one event
+  steps: Int = 0,    // in each, every running lane takes one event or one drought
   first_step: [Int; width] = [0; width],
+  weather: [Weather; width],
+  due: [F64; width] = [F64.infinity(); width],  // each weather's own, side by side for the vectors
+  droughts: [Int; width] = [0; width],
 
   // What the stages of a step pass to each other.
   total_rates: Floats = [0.0; width],
@@ -50,7 +55,7 @@ type Lanes<n> {
 }
 
 // A bit for each lane. If any lane's event would come too late, then no lane takes one.
-data Choices { late: u64, moving: u64 }
+data Choices { late: u64, moving: u64, drying: u64 }
 
 // Does `count` of a seed's runs, starting with number `first`. It passes on each one's number and
 // outcome as it ends, so that none has to be kept.
@@ -142,7 +147,7 @@ fn Lanes.new<n>(model: Model) -> Lanes<n> {
   claim result.is_ready(model) and result.running == 0
 
   routes = List.filled_by(model.patches.size, from => Routes(model, from))
-  Lanes<n> { ponds: Ponds.new<n>(model), routes }
+  Lanes<n> { ponds: Ponds.new<n>(model), routes, weather: [Weather.calm(); width] }
 }
 
 fn Lanes.start<n>(edit self, k: Int, model: Model, seed: u64, number: Int) {
@@ -159,6 +164,7 @@ fn Lanes.start<n>(edit self, k: Int, model: Model, seed: u64, number: Int) {
   }
 
   var stream = Stream(seed, number)
+  @set_weather(k, Weather(model, stream))
   proof drawing_in_order(stream)
   edit draws = @draws
   draws.wait[k] = stream.fraction().ln()
@@ -169,8 +175,16 @@ fn Lanes.start<n>(edit self, k: Int, model: Model, seed: u64, number: Int) {
 
   @clock[k] = 0.0
   @first_step[k] = @steps
+  @droughts[k] = 0
   @running |= u64(1) << k
   prove identical(@draws.lane(k), rules.draw(Stream(seed, number)))
+}
+
+inline fn Lanes.set_weather<n>(edit self, k: Int, weather: Weather) {
+  proved require 0 <= k < width
+
+  @weather[k] = weather
+  @due[k] = weather.due
 }
 
 fn Lanes.mask_out<n>(edit self, k: Int, model: Model) {
@@ -203,23 +217,24 @@ inline fn Lanes.finish<n>(self, k: Int, model: Model, seed: u64, number: Int) ->
   outcome
 }
 
-// Returns none if the run may have more events, beyond the horizon.
+// Returns none if the run may have more events or droughts, beyond the horizon.
 fn Lanes.outcome<n>(self, k: Int, model: Model) -> Outcome? {
   proved require 0 <= k < width and identical(@ponds.model, model) and @has_ended(k, model)
   claim if result is some(outcome) { @state(k).is_over(model) and @state(k).matches(outcome) }
   claim if model.years <= horizon { result is not none }
 
-  if model.years > horizon and @total_rates[k] > 0.0 { return none }
+  if model.years > horizon and (@total_rates[k] > 0.0 or @due[k] <= model.years) { return none }
 
   Outcome {
     newts: List.filled_by(model.patches.size, pond => Int(@ponds.count(pond, k))),
-    events: @steps - @first_step[k],
+    events: @steps - @first_step[k] - @droughts[k],
+    droughts: @droughts[k],
     last_event: @clock[k],
   }
 }
 
-// Takes an event in every running lane, and returns 0. But if some runs have ended, it takes none
-// and returns their lanes.
+// Takes an event or a drought in every running lane, and returns 0. But if some runs have ended, it
+// takes none and returns their lanes.
 //
 // This order of the stages is the fastest that was found. This isn't a `simd fn`, so they aren't
 // inlined into it, which would spill registers.
@@ -259,6 +274,7 @@ inline fn Lanes.step<n>(edit self, model: Model) -> u64 {
   @draw_and_store_rates()
   @draws.take_logarithms()
   @finish_moves(model, choices.moving)
+  if choices.drying != 0 { @finish_droughts(model, choices.drying) }
   @steps += 1
   prove every k in 0..width {
     identical(@draws.lane(k), rules.draw(before.draws.stream(k)))
@@ -287,7 +303,8 @@ simd fn Lanes.find_waits<n>(edit self) {
 }
 
 // Chooses each lane's pond and what happens there, and moves its clock on. A newt that sets out is
-// taken from its pond here, and `finish_moves` puts it in another.
+// taken from its pond here, and `finish_moves` puts it in another. If a drought comes first, the
+// clock moves on to that instead, and the newts are left for `finish_droughts`.
 simd fn Lanes.take_events<n>(edit self, death: F32, years: F64) -> Choices {
   spec model = old @ponds.model
   proved require identical(death, model.death) and identical(years, min(model.years, horizon))
@@ -337,7 +354,7 @@ simd fn Lanes.take_events<n>(edit self, death: F32, years: F64) -> Choices {
 
   for k in 0..width { staying[k] = birth[k] + death }
   for k in 0..width { choice[k] = @draws.kind[k] * (staying[k] + terms.leaving[k]) }
-  moving = lanes_at_least(choice, staying) & @running
+  var moving = lanes_at_least(choice, staying) & @running
 
   // A full pond's birth rate is 0, so it never has a birth.
   var counts = [u32(0); width]
@@ -357,6 +374,19 @@ simd fn Lanes.take_events<n>(edit self, death: F32, years: F64) -> Choices {
     }
   }
 
+  drying = masks.bitmask_x64(k => @due[k] < times[k])
+  if drying != 0 {
+    for k in 0..width {
+      counts[k] = if @due[k] < times[k] { chosen.count[k] } else { counts[k] }
+    }
+
+    for k in 0..width {
+      times[k] = if @due[k] < times[k] { @due[k] } else { times[k] }
+    }
+
+    moving &= ~drying
+  }
+
   if is_any_after(times, years) {
     prove every k in 0..width {
       if times[k] > years { has_bit(@running, k) and has_stopped(model, before.state(k)) }
@@ -364,7 +394,7 @@ simd fn Lanes.take_events<n>(edit self, death: F32, years: F64) -> Choices {
       if has_bit(@running, k) { lateness_is_right(model, before.state(k)) }
     }
 
-    return Choices { late: masks.bitmask_x64(k => times[k] > years), moving: 0 }
+    return Choices { late: masks.bitmask_x64(k => times[k] > years), moving: 0, drying: 0 }
   }
 
   prove every k in 0..width {
@@ -397,7 +427,7 @@ simd fn Lanes.take_events<n>(edit self, death: F32, years: F64) -> Choices {
   for k in 0..width { @clock[k] = times[k] }
   for k in 0..width { @sources[k] = chosen.pond[k] }
   @ponds.set_counts(chosen, terms, counts, edit @new_rates)
-  Choices { late: 0, moving }
+  Choices { late: 0, moving, drying }
 }
 
 // Four masks of 16 bits take far fewer instructions than one of 64.
@@ -570,10 +600,35 @@ simd fn Lanes.finish_moves<n>(edit self, model: Model, moving: u64) {
     } else {
       @ponds.set_count(from, k, @ponds.count(from, k) + 1)
     }
+
+    if model.dryness(to) > @weather[k].reach {
+      @set_weather(k, @weather[k].redrawn(model.dryness(to), @clock[k]))
+    }
   }
 }
 
-// The two have the same newts in each pond, the same number of events and the same clock.
+// Takes the toll in each lane that has a drought, and draws its next one.
+simd fn Lanes.finish_droughts<n>(edit self, model: Model, drying: u64) {
+  var left = drying
+  while left != 0 {
+    k = masks.first_set_bit(left)
+    left = masks.clear_first_set_bit(left)
+    var reach: Dryness = 0.0
+    for pond in 0..model.patches.size {
+      figure = model.dryness(pond)
+      if figure == 0.0 { continue }
+      count = @weather[k].survivors(model, pond, @ponds.count(pond, k))
+      @ponds.set_count(pond, k, u32(count))
+      if count > 0 and figure > reach { reach = figure }
+    }
+
+    @set_weather(k, @weather[k].redrawn(reach, @clock[k]))
+    @droughts[k] += 1
+  }
+}
+
+// The two have the same newts in each pond, the same numbers of events and droughts, and the same
+// clock.
 pub spec fn is_plain_run(model: Model, seed: u64, number: Int, outcome: Outcome) -> Bool {
   if plain.run(model, seed, number) returns expected { identical(outcome, expected) }
 }

@@ -1,7 +1,7 @@
 import ./exact
 import ./model { Species }
 import ./reserve
-import ./samples { Sketch, newt, pond, trio }
+import ./samples { Sketch, newt, pond, shallow_trio, trio }
 
 type Count = Int where 0 <= it <= 3 * width
 
@@ -39,7 +39,7 @@ test "so does any model that the types allow" (drawn: Model, seed: u64, first: S
 }
 
 test "runs that die out early and runs that last can share a vector" {
-  model = Model(trio(), newt, 6.0)
+  model = Model(each(trio(), shallow_trio()), newt, 6.0)
   count = each(1, width - 1, width, width + 1, 5 * width + 3)
   outcomes = simulate(model, 7, 0, count)
   expect outcomes == plain.simulate(model, 7, 0, count)
@@ -49,7 +49,7 @@ test "runs that die out early and runs that last can share a vector" {
 }
 
 test "a run doesn't depend on its lane or its neighbors" {
-  model = Model(trio(), newt, 6.0)
+  model = Model(each(trio(), shallow_trio()), newt, 6.0)
   expect simulate(model, 7, 5, 2 * width) == simulate(model, 7, 0, 2 * width + 5)[5..]
 }
 
@@ -82,7 +82,7 @@ test "any number of ponds gives the plain version's runs" {
 
 test "rates that are losing digits still give the plain version's runs, given time enough" {
   rate = each(3e-45, 1e-41, 1e-38, 1e-30, 1e-20)
-  ponds = trio() + [pond(9.0, 9.0, 2, 0)]
+  ponds = each(trio(), shallow_trio()) + [pond(9.0, 9.0, 2, 0)]
   model = Model(ponds, Species { ..newt, birth: 0.0, death: rate, migration: rate }, 1e300)
   expect simulate(model, 4, 0, 500) == plain.simulate(model, 4, 0, 500)
 }
@@ -100,24 +100,43 @@ fn Lanes.counts<n>(self, k: Int, model: Model) -> List<Int> {
   List.filled_by(model.patches.size, at => Int(@ponds.count(at, k)))
 }
 
+// With a toll of 100, a pond that still has a newt can't have dried.
+fn expect_drought_rules_kept(model: Model, before: [Int], after: [Int]) {
+  for at, patch in model.patches {
+    expect after[at] <= before[at]
+    if after[at] == before[at] { continue }
+    expect patch.dries > 0.0
+    for other, its in model.patches {
+      if model.toll == 100 and its.dries >= patch.dries { expect after[other] == 0 }
+    }
+  }
+}
+
 // Tries the first events of `runs` lanes and one that's masked out, and returns how many were
 // moves.
 fn expect_rules_kept<n>(model: Model, seed: u64, runs: Int) -> Int {
   var lanes = Lanes.new<n>(model), moves = 0
   for k in 0..runs { lanes.start(k, model, seed, k) }
   for _ in 0..20 {
-    before = List.filled_by(min(runs + 1, width), k => lanes.counts(k, model).sum())
+    before = List.filled_by(min(runs + 1, width), k => lanes.counts(k, model))
     var peek = copy lanes
     peek.find_waits()
-    moving = peek.take_events(model.death, model.years).moving
+    Choices { moving, drying, .. } = peek.take_events(model.death, model.years)
     moves += moving.count_ones()
     late = lanes.step(model)
-    for k, total in before {
+    for k, earlier in before {
       counts = lanes.counts(k, model)
       for at, count in counts { expect 0 <= count <= model.patches[at].capacity }
 
       is_idle = late != 0 or (lanes.running >> k) & 1 == 0
-      expect (counts.sum() - total).abs() == if is_idle or (moving >> k) & 1 == 1 { 0 } else { 1 }
+      if (drying >> k) & 1 == 1 {
+        expect not is_idle
+        expect_drought_rules_kept(model, earlier, counts)
+      } else {
+        change = (counts.sum() - earlier.sum()).abs()
+        expect change == if is_idle or (moving >> k) & 1 == 1 { 0 } else { 1 }
+      }
+
       if (late >> k) & 1 == 1 { lanes.mask_out(k, model) }
     }
   }
@@ -156,14 +175,17 @@ test "those rules hold in every lane, for large ponds and for many of them" {
 }
 
 test "runs end in each state as often as the exact equations say" {
-  years = each(0.3, 2.5)
+  (ponds, years) = (each(trio(), shallow_trio()), each(0.3, 2.5))
+  species = Species { ..newt, toll: 60 }
   runs = 20_000
   var seen = Map<exact.State, Int>()
-  for outcome in simulate(Model(trio(), newt, years), 11, 0, runs) { seen.increment(outcome.newts) }
+  for outcome in simulate(Model(ponds, species, years), 11, 0, runs) {
+    seen.increment(outcome.newts)
+  }
 
   // This is Pearson's test, with the states that are too rare for it taken together.
   var chi_squared = 0.0, cells = 0, rare_expected = F64(runs), rare_seen = runs
-  for state, chance in exact.chances(trio(), newt, years) {
+  for state, chance in exact.chances(ponds, species, years) {
     (expected, count) = (chance * F64(runs), seen.get(state) else 0)
     if expected < 50.0 { continue }
     chi_squared += (F64(count) - expected).powi(2) / expected

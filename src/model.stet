@@ -54,7 +54,8 @@ pub data Model {
 pub data Outcome {
   newts: List<Int>,  // in each pond
   events: Int,
-  last_event: F64,  // in years from the start
+  droughts: Int,    // those that were drawn, which leaves out most that found only empty ponds
+  last_event: F64,  // or the last such drought, in years from the start
 }
 
 pub fn Outcome.has_survived(self) -> Bool { @newts.any(count => count > 0) }

@@ -1,7 +1,9 @@
 // Gillespie's direct method, one run at a time. This says what a run is.
 import ./model { Model, Outcome, Patch, waiting_time }
+import ./reserve { Dryness }
 import ./rules { State, fits }
 import ./stream { Stream }
+import ./weather { Weather }
 
 type Event = birth(pond: Size) | death(pond: Size) | move(from: Size, to: Size)
 
@@ -17,6 +19,7 @@ pub fn run(model: Model, seed: u64, number: Int) -> Outcome {
 
   var stream = Stream(seed, number)
   var newts = model.patches.map(patch => Int(patch.newts)), events = 0, clock = 0.0
+  var weather = Weather(model, stream), droughts = 0
   spec start = stream
   loop {
     spec state = State { newts, numbers: rules.draw(stream), clock, events }
@@ -35,6 +38,17 @@ pub fn run(model: Model, seed: u64, number: Int) -> Outcome {
     proof unfold rules.draw(stream)
     next_time = clock + waiting_time(total_rate, stream.fraction())
     prove identical(next_time, before.next_time(model))
+    if weather.due < next_time {
+      if weather.due > model.years { break }
+
+      // The drought takes the place of the event, whose other three numbers go unused.
+      for _ in 0..3 { _ = stream.next() }
+      droughts += 1
+      clock = weather.due
+      weather = weather.redrawn(dry_ponds(model, weather, edit newts), clock)
+      continue
+    }
+
     if next_time > model.years { break }
 
     proof rules.due_event_has_a_pond(model, before)
@@ -43,10 +57,22 @@ pub fn run(model: Model, seed: u64, number: Int) -> Outcome {
     prove newts == before.next_newts(model)
     events += 1
     clock = next_time
+    if event is :move(_, to) { weather = weather.reaching(model.dryness(to), clock) }
   }
 
   proof rules.newts_are_accounted_for(model, start, events)
-  Outcome { newts, events, last_event: clock }
+  Outcome { newts, events, droughts, last_event: clock }
+}
+
+// Takes the toll of the drought that's due, and returns the reach that the next one needs.
+fn dry_ponds(model: Model, weather: Weather, edit newts: [Int]) -> Dryness {
+  var reach: Dryness = 0.0
+  for pond in 0..newts.size {
+    newts[pond] = weather.survivors(model, pond, newts[pond])
+    if newts[pond] > 0 and model.dryness(pond) > reach { reach = model.dryness(pond) }
+  }
+
+  reach
 }
 
 fn pond_rate(model: Model, patch: Patch, newts: Int) -> F32 {

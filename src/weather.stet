@@ -24,6 +24,9 @@ pub type Weather {
   rng: Rng,
 }
 
+// Weather with no drought to come.
+pub fn Weather.calm() -> Weather { Weather { rng: random.new(0) } }
+
 // The weather at the start of the run that has this stream.
 pub fn Weather.new(model: Model, stream: Stream) -> Weather {
   var reach: Dryness = 0.0
@@ -43,6 +46,12 @@ pub inline fn Weather.redrawn(self, reach: Dryness, now: F64) -> Weather {
   severity = rng.float() * reach
   seed = rng.next()
   Weather { due: now + wait, reach, severity, seed, rng }
+}
+
+// The weather once a newt has set out for a pond with this figure. That's the only way for an empty
+// pond to get one.
+pub inline fn Weather.reaching(self, figure: Dryness, now: F64) -> Weather {
+  if figure > @reach { @redrawn(figure, now) } else { self }
 }
 
 // Whether the drought that's due dries a pond with this figure.
