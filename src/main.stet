@@ -5,10 +5,11 @@ import cli
 import io
 import system
 import ./estimate { max_runs }
-import ./model { Distance, Rate, Species, Years }
+import ./model { Distance, Rate, Species, Years, default_toll }
 import ./report
 import ./reserve
 import ./study { Budget, Settings }
+import ./toll { Toll }
 
 // With fewer runs, luck alone names a winner too often.
 type RunsSetting = Int where 10 <= it <= max_runs
@@ -31,7 +32,8 @@ RateSetting is FromText {
 }
 
 // Ranks new ponds by how much they help newts survive. RESERVE is a CSV file with the columns kind
-// (pond or site), name, x and y (in meters), capacity and newts.
+// (pond or site), name, x and y (in meters), capacity, newts and, optionally, dries (times in a
+// century).
 data Options {
   file: cli.File,
   dig: Budget = 1,           // how many ponds there's money for
@@ -46,8 +48,9 @@ data Options {
   // a newt's yearly rate of moving to a pond next door (0, or 0.0001 to 100)
   migration: RateSetting = RateSetting { rate: 0.1 },
 
-  range: Distance = 300.0,  // the distance that halves migration
-  check: Bool,              // repeat each run without vectors, and stop if one differs
+  range: Distance = 300.0,    // the distance that halves migration
+  toll: Toll = default_toll,  // a newt's chance of dying when its pond dries
+  check: Bool,                // repeat each run without vectors, and stop if one differs
 }
 
 Options is cli.Cli {
@@ -55,7 +58,8 @@ Options is cli.Cli {
   birth as "--birth RATE",
   death as "--death RATE",
   migration as "--migration RATE",
-  range as "--range METERS"
+  range as "--range METERS",
+  toll as "--toll PERCENT"
 }
 
 fn Options.settings(self) -> Settings {
@@ -65,6 +69,7 @@ fn Options.settings(self) -> Settings {
       death: @death.rate,
       migration: @migration.rate,
       range: @range,
+      toll: @toll,
     },
     years: @years,
     runs: @runs,
@@ -87,7 +92,7 @@ fn main() -> u8 {
     return io.report(1, "newts: {system.unquoted_line(message)}")
   }
 
-  io.write_stdout(report.write(study.run(ground, settings), settings)) catch e {
+  io.write_stdout(report.write(ground, study.run(ground, settings), settings)) catch e {
     return io.report(3, "newts: the report is incomplete: {e}")
   }
 

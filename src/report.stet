@@ -3,24 +3,40 @@ import parallel
 import unicode
 import ./estimate { Estimate, Runs }
 import ./ranking { Ranks, Standing }
-import ./reserve { Pond }
+import ./reserve { Pond, Reserve }
 import ./study { Finding, Settings }
+import ./toll { Toll }
 
 const chart_width = 24
 
-pub fn write(findings: [Finding], settings: Settings) -> Text {
+pub fn write(reserve: Reserve, findings: [Finding], settings: Settings) -> Text {
   standings = ranking.rank(findings)
-  [heading(findings, settings), table_of(standings, settings.runs), verdict(standings)].join("\n")
+  [
+    heading(reserve, findings, settings),
+    table_of(standings, settings.runs),
+    verdict(standings),
+  ].join("\n")
 }
 
-fn heading(findings: [Finding], settings: Settings) -> Text {
+fn heading(reserve: Reserve, findings: [Finding], settings: Settings) -> Text {
   species = settings.species
   events = findings.sum(finding => finding.events) / findings.size / settings.runs
   "Chance that any newts are left in year {settings.years}, with 95% intervals\n"
     + "Yearly rates: birth {species.birth}, death {species.death}, "
     + "migration {species.migration} (halved at {species.range} m)\n"
+    + drought_line(reserve, species.toll)
     + "{settings.runs.with_noun("run", "runs")} for each option, "
     + "{events.with_noun("event", "events")} in an average run, seed {settings.seed}\n"
+}
+
+// It's empty if droughts play no part in the study.
+fn drought_line(reserve: Reserve, toll: Toll) -> Text {
+  ponds = reserve.ponds.count(pond => pond.dries > 0.0)
+  sites = reserve.sites.count(site => site.dries > 0.0)
+  if toll == 0 or ponds + sites == 0 { return "" }
+
+  "Droughts dry {ponds} of {reserve.ponds.size} ponds and {sites} of {reserve.sites.size} sites, "
+    + "with a toll of {toll}%\n"
 }
 
 fn table_of(standings: [Standing], runs: Runs) -> Text {

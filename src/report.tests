@@ -1,5 +1,7 @@
 import ./estimate { Tally }
-import ./samples { newt }
+import ./samples { newt, trio }
+
+const never_dry = Reserve { ponds: trio(), sites: [] }
 
 // Reports on digging nothing, and on the sites Ash, Birch and so on.
 fn report_for(survivors: [Int], runs: Runs) -> Text {
@@ -10,7 +12,7 @@ fn report_for(survivors: [Int], runs: Runs) -> Text {
     events: 4321 * runs,
   })
 
-  write(findings, Settings { species: newt, years: 50.0, runs, seed: 9 })
+  write(never_dry, findings, Settings { species: newt, years: 50.0, runs, seed: 9 })
 }
 
 test "close options look close" {
@@ -63,7 +65,8 @@ fn expect_named_as_in_row(sites: List<Text>) {
     Finding { sites, tally: Tally { survived: 10, runs: 10 }, events: 0 },
   ]
 
-  lines = write(findings, Settings { species: newt, years: 50.0, runs: 10, seed: 9 }).lines()
+  lines =
+    write(never_dry, findings, Settings { species: newt, years: 50.0, runs: 10, seed: 9 }).lines()
   expect lines.size == 9
   start = lines[4].find_bytes("Dig") else panic("the table has no labels")
 
