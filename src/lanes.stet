@@ -6,6 +6,7 @@
 part proofs/lanes
 
 import masks
+import cpu/simd512
 import ./model { Model, Outcome }
 import ./plain
 import ./ponds { Floats, NewRates, Ponds, Words, room_in, terms_in, to_float, width }
@@ -34,7 +35,10 @@ type Draws {
 
 // A lane that's masked out has no newts, so nothing happens in it, and its clock is NaN, so it's
 // never late.
-type Lanes<n> {
+//
+// A count has `n` bytes. `d` is 1 if there are droughts, and otherwise it's 0 and their code is
+// left out. Testing for them at run time would slow a study without them by 2%.
+type Lanes<n, d> {
   ponds: Ponds<n>,
   routes: List<Routes>,
   draws: Draws = Draws {},
@@ -42,9 +46,6 @@ type Lanes<n> {
   running: u64 = 0,  // a bit for each lane
   steps: Int = 0,    // in each, every running lane takes one event or one drought
   first_step: [Int; width] = [0; width],
-  weather: [Weather; width],
-  due: [F64; width] = [F64.infinity(); width],  // each weather's own, side by side for the vectors
-  droughts: [Int; width] = [0; width],
 
   // What the stages of a step pass to each other.
   total_rates: Floats = [0.0; width],
@@ -52,6 +53,10 @@ type Lanes<n> {
   sources: Words = [0; width],
   route_bits: Words = [0; width],
   new_rates: NewRates = NewRates {},
+
+  weather: [Weather; width],
+  due: [F64; width] = [F64.infinity(); width],  // each weather's own, side by side for the vectors
+  droughts: [Int; width] = [0; width],
 }
 
 // A bit for each lane. If any lane's event would come too late, then no lane takes one.
@@ -71,15 +76,16 @@ pub fn each_run(model: Model, seed: u64, first: Size, count: Size, handle: fn(In
 
   claim every number in first..first + count { pass_on(number) called }
 
-  if model.patches.all(patch => patch.capacity < 256) {
-    fill_lanes<1>(model, seed, first, count, handle)
-  } else {
-    fill_lanes<4>(model, seed, first, count, handle)
+  match (model.patches.all(patch => patch.capacity < 256), model.has_droughts()) {
+    (true, false) => fill_lanes<1, 0>(model, seed, first, count, handle)
+    (true, true) => fill_lanes<1, 1>(model, seed, first, count, handle)
+    (false, false) => fill_lanes<4, 0>(model, seed, first, count, handle)
+    (false, true) => fill_lanes<4, 1>(model, seed, first, count, handle)
   }
 }
 
 // A lane whose run has ended is given the next one, and stays masked out once there are no more.
-fn fill_lanes<n>(model: Model, seed: u64, first: Size, count: Size, handle: fn(Int, Outcome)) {
+fn fill_lanes<n, d>(model: Model, seed: u64, first: Size, count: Size, handle: fn(Int, Outcome)) {
   claim before pass_on(number, outcome, _) { is_plain_run(model, seed, number, outcome) }
   claim before pass_on(_, outcome, _) {
     rules.fits(model.patches, outcome.newts) and rules.accounts_for_newts(model, outcome.newts)
@@ -91,7 +97,7 @@ fn fill_lanes<n>(model: Model, seed: u64, first: Size, count: Size, handle: fn(I
 
   claim every number in first..first + count { pass_on(number) called }
 
-  var lanes = Lanes.new<n>(model), next: Int = first, free = u64.max_value()
+  var lanes = Lanes.new<n, d>(model), next: Int = first, free = u64.max_value()
   var occupants: [Int?; width] = [none; width]  // which run each lane is working on
   loop {
     invariant lanes.is_ready(model) and lanes.are_running(occupants, free, model, seed)
@@ -143,14 +149,14 @@ inline fn pass_on(number: Int, outcome: Outcome, handle: fn(Int, Outcome)) {
   handle(number, outcome)
 }
 
-fn Lanes.new<n>(model: Model) -> Lanes<n> {
+fn Lanes.new<n, d>(model: Model) -> Lanes<n, d> {
   claim result.is_ready(model) and result.running == 0
 
   routes = List.filled_by(model.patches.size, from => Routes(model, from))
-  Lanes<n> { ponds: Ponds.new<n>(model), routes, weather: [Weather.calm(); width] }
+  Lanes<n, d> { ponds: Ponds.new<n>(model), routes, weather: [Weather.calm(); width] }
 }
 
-fn Lanes.start<n>(edit self, k: Int, model: Model, seed: u64, number: Int) {
+fn Lanes.start<n, d>(edit self, k: Int, model: Model, seed: u64, number: Int) {
   proved require 0 <= k < width and @is_ready(model)
   claim @is_ready(model) and @keeps_other_lanes(old self, k) and has_bit(@running, k)
   claim identical(@state(k), rules.first_state(model, Stream(seed, number)))
@@ -164,7 +170,7 @@ fn Lanes.start<n>(edit self, k: Int, model: Model, seed: u64, number: Int) {
   }
 
   var stream = Stream(seed, number)
-  @set_weather(k, Weather(model, stream))
+  if d == 1 { @set_weather(k, Weather(model, stream)) }
   proof drawing_in_order(stream)
   edit draws = @draws
   draws.wait[k] = stream.fraction().ln()
@@ -180,14 +186,14 @@ fn Lanes.start<n>(edit self, k: Int, model: Model, seed: u64, number: Int) {
   prove identical(@draws.lane(k), rules.draw(Stream(seed, number)))
 }
 
-inline fn Lanes.set_weather<n>(edit self, k: Int, weather: Weather) {
+inline fn Lanes.set_weather<n, d>(edit self, k: Int, weather: Weather) {
   proved require 0 <= k < width
 
   @weather[k] = weather
   @due[k] = weather.due
 }
 
-fn Lanes.mask_out<n>(edit self, k: Int, model: Model) {
+fn Lanes.mask_out<n, d>(edit self, k: Int, model: Model) {
   proved require 0 <= k < width and @is_ready(model)
   claim @is_ready(model) and @keeps_other_lanes(old self, k) and not has_bit(@running, k)
 
@@ -202,7 +208,7 @@ fn Lanes.mask_out<n>(edit self, k: Int, model: Model) {
   @running &= ~(u64(1) << k)
 }
 
-inline fn Lanes.finish<n>(self, k: Int, model: Model, seed: u64, number: Int) -> Outcome {
+inline fn Lanes.finish<n, d>(self, k: Int, model: Model, seed: u64, number: Int) -> Outcome {
   proved require 0 <= k < width and identical(@ponds.model, model) and @has_ended(k, model)
   proved require rules.is_on_course(model, Stream(seed, number), @state(k))
   claim is_plain_run(model, seed, number, result)
@@ -218,7 +224,7 @@ inline fn Lanes.finish<n>(self, k: Int, model: Model, seed: u64, number: Int) ->
 }
 
 // Returns none if the run may have more events or droughts, beyond the horizon.
-fn Lanes.outcome<n>(self, k: Int, model: Model) -> Outcome? {
+fn Lanes.outcome<n, d>(self, k: Int, model: Model) -> Outcome? {
   proved require 0 <= k < width and identical(@ponds.model, model) and @has_ended(k, model)
   claim if result is some(outcome) { @state(k).is_over(model) and @state(k).matches(outcome) }
   claim if model.years <= horizon { result is not none }
@@ -238,7 +244,7 @@ fn Lanes.outcome<n>(self, k: Int, model: Model) -> Outcome? {
 //
 // This order of the stages is the fastest that was found. This isn't a `simd fn`, so they aren't
 // inlined into it, which would spill registers.
-inline fn Lanes.step<n>(edit self, model: Model) -> u64 {
+inline fn Lanes.step<n, d>(edit self, model: Model) -> u64 {
   proved require @is_ready(model)
   claim @is_ready(model)
 
@@ -274,7 +280,7 @@ inline fn Lanes.step<n>(edit self, model: Model) -> u64 {
   @draw_and_store_rates()
   @draws.take_logarithms()
   @finish_moves(model, choices.moving)
-  if choices.drying != 0 { @finish_droughts(model, choices.drying) }
+  if d == 1 and choices.drying != 0 { @finish_droughts(model, choices.drying) }
   @steps += 1
   prove every k in 0..width {
     identical(@draws.lane(k), rules.draw(before.draws.stream(k)))
@@ -292,7 +298,7 @@ inline fn Lanes.step<n>(edit self, model: Model) -> u64 {
   0
 }
 
-simd fn Lanes.find_waits<n>(edit self) {
+simd fn Lanes.find_waits<n, d>(edit self) {
   proved require @ponds.has_fresh_rates()
   claim never panics
   claim @ponds.has_same_newts(old @ponds) and @has_waits()
@@ -305,7 +311,7 @@ simd fn Lanes.find_waits<n>(edit self) {
 // Chooses each lane's pond and what happens there, and moves its clock on. A newt that sets out is
 // taken from its pond here, and `finish_moves` puts it in another. If a drought comes first, the
 // clock moves on to that instead, and the newts are left for `finish_droughts`.
-simd fn Lanes.take_events<n>(edit self, death: F32, years: F64) -> Choices {
+simd fn Lanes.take_events<n, d>(edit self, death: F32, years: F64) -> Choices {
   spec model = old @ponds.model
   proved require identical(death, model.death) and identical(years, min(model.years, horizon))
   proved require @has_waits() and every k in 0..width { @is_sound(k) }
@@ -374,8 +380,9 @@ simd fn Lanes.take_events<n>(edit self, death: F32, years: F64) -> Choices {
     }
   }
 
-  drying = masks.bitmask_x64(k => @due[k] < times[k])
-  if drying != 0 {
+  var drying: u64 = 0
+  if d == 1 {
+    drying = masks.bitmask_x64(k => @due[k] < times[k])
     for k in 0..width {
       counts[k] = if @due[k] < times[k] { chosen.count[k] } else { counts[k] }
     }
@@ -480,7 +487,7 @@ inline fn is_any_after(times: [F64; width], years: F64) -> Bool {
 }
 
 // The two jobs use different parts of the processor, so they overlap if they take short turns.
-simd fn Lanes.draw_and_store_rates<n>(edit self) {
+simd fn Lanes.draw_and_store_rates<n, d>(edit self) {
   proved require @ponds.awaits(@new_rates, 0)
   claim never panics
   claim @ponds.has_same_newts(old @ponds) and @ponds.has_fresh_rates()
@@ -560,7 +567,7 @@ simd fn Draws.take_logarithms(edit self) {
 
 // Puts each newt that set out in its new pond, or back home if that one's full. Most events aren't
 // moves, so this visits only the lanes that need it.
-simd fn Lanes.finish_moves<n>(edit self, model: Model, moving: u64) {
+simd fn Lanes.finish_moves<n, d>(edit self, model: Model, moving: u64) {
   proved require identical(@ponds.model, model)
     and @ponds.has_fresh_rates()
     and are_routes(@routes, model)
@@ -601,28 +608,30 @@ simd fn Lanes.finish_moves<n>(edit self, model: Model, moving: u64) {
       @ponds.set_count(from, k, @ponds.count(from, k) + 1)
     }
 
-    if model.dryness(to) > @weather[k].reach {
+    if d == 1 and model.dryness(to) > @weather[k].reach {
       @set_weather(k, @weather[k].redrawn(model.dryness(to), @clock[k]))
     }
   }
 }
 
 // Takes the toll in each lane that has a drought, and draws its next one.
-simd fn Lanes.finish_droughts<n>(edit self, model: Model, drying: u64) {
+simd fn Lanes.finish_droughts<n, d>(edit self, model: Model, drying: u64) {
+  simd512.enable()
   var left = drying
   while left != 0 {
     k = masks.first_set_bit(left)
     left = masks.clear_first_set_bit(left)
     var reach: Dryness = 0.0
+    weather = copy @weather[k]
     for pond in 0..model.patches.size {
       figure = model.dryness(pond)
       if figure == 0.0 { continue }
-      count = @weather[k].survivors(model, pond, @ponds.count(pond, k))
+      count = weather.survivors(model, pond, @ponds.count(pond, k))
       @ponds.set_count(pond, k, u32(count))
       if count > 0 and figure > reach { reach = figure }
     }
 
-    @set_weather(k, @weather[k].redrawn(reach, @clock[k]))
+    @set_weather(k, weather.redrawn(reach, @clock[k]))
     @droughts[k] += 1
   }
 }

@@ -96,7 +96,7 @@ test "an empty pond isn't chosen when the target rounds up to the total" {
   expect outcome.events == 1 and outcome == plain.run(model, 4, number)
 }
 
-fn Lanes.counts<n>(self, k: Int, model: Model) -> List<Int> {
+fn Lanes.counts<n, d>(self, k: Int, model: Model) -> List<Int> {
   List.filled_by(model.patches.size, at => Int(@ponds.count(at, k)))
 }
 
@@ -114,8 +114,8 @@ fn expect_drought_rules_kept(model: Model, before: [Int], after: [Int]) {
 
 // Tries the first events of `runs` lanes and one that's masked out, and returns how many were
 // moves.
-fn expect_rules_kept<n>(model: Model, seed: u64, runs: Int) -> Int {
-  var lanes = Lanes.new<n>(model), moves = 0
+fn expect_rules_kept<n, d>(model: Model, seed: u64, runs: Int) -> Int {
+  var lanes = Lanes.new<n, d>(model), moves = 0
   for k in 0..runs { lanes.start(k, model, seed, k) }
   for _ in 0..20 {
     before = List.filled_by(min(runs + 1, width), k => lanes.counts(k, model))
@@ -148,8 +148,8 @@ test "after each event every pond is between empty and full, and a move has kept
   sketch: Sketch,
   seed: u64,
 ) {
-  _ = expect_rules_kept<1>(sketch.model(), seed, 8)
-  _ = expect_rules_kept<4>(sketch.model(), seed, 8)
+  _ = expect_rules_kept<1, 1>(sketch.model(), seed, 8)
+  _ = expect_rules_kept<4, 1>(sketch.model(), seed, 8)
 }
 
 // Ponds that are empty, full, or a newt from either, so that counts carry between bytes.
@@ -166,9 +166,9 @@ test "those rules hold in every lane, for large ponds and for many of them" {
   (size, capacity) = (each(3, 33, 70), each(2, 255, 256, 65_536, reserve.max_capacity))
   model = crowded_reserve(size, capacity)
   moves = if capacity < 256 {
-    expect_rules_kept<1>(model, 5, width)
+    expect_rules_kept<1, 0>(model, 5, width)
   } else {
-    expect_rules_kept<4>(model, 5, width)
+    expect_rules_kept<4, 0>(model, 5, width)
   }
 
   expect moves > 0

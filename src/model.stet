@@ -109,6 +109,8 @@ pub inline fn Model.dryness(self, pond: Size) -> Dryness {
   if @toll == 0 { 0.0 } else { @patches[pond].dries }
 }
 
+pub fn Model.has_droughts(self) -> Bool { @toll > 0 and @patches.any(patch => patch.dries > 0.0) }
+
 // One newt's birth rate. Crowding lowers it in a straight line, to 0 in a full pond.
 pub inline fn Patch.birth_rate(self, newts: F32) -> F32 { @fertility * (F32(@capacity) - newts) }
 

@@ -1,5 +1,6 @@
 // How many of a pond's newts live through a drought. Each dies with the same chance, independently
 // of the others, so the number has a binomial distribution.
+import masks
 import random { Rng }
 import ./reserve { Newts }
 
@@ -10,7 +11,18 @@ pub type Toll = Int where 0 <= it <= 100
 // float.
 const negligible = 1e-20
 
-pub fn survivors(count: Newts, toll: Toll, edit rng: Rng) -> Newts {
+// Up to this many newts, it's quicker to look up their survivors a handful at a time.
+const max_looked_up = 1024
+const handful = 32
+
+// For each number of survivors, the 32 random bits below which no more than that many live.
+type Limits = [u32; handful]
+
+// At toll * (handful + 1) + the number of newts.
+const all_limits: List<Limits> =
+  List.filled_by(101 * (handful + 1), at => { limits_for(at % (handful + 1), at / (handful + 1)) })
+
+pub inline fn survivors(count: Newts, toll: Toll, edit rng: Rng) -> Newts {
   claim result <= count
   claim if toll == 0 { result == count }
   claim if toll == 100 { result == 0 }
@@ -19,7 +31,35 @@ pub fn survivors(count: Newts, toll: Toll, edit rng: Rng) -> Newts {
 
   if toll == 0 { return count }
   if toll == 100 { return 0 }
-  search_outward(count, toll, rng.float())
+  if count > max_looked_up { return search_outward(count, toll, rng.float()) }
+
+  var living = 0, left: Int = count
+  while left > handful {
+    living += look_up(handful, toll, u32(rng.next() >> 32))
+    left -= handful
+  }
+
+  living + look_up(left, toll, u32(rng.next() >> 32))
+}
+
+inline fn look_up(count: Int, toll: Toll, bits: u32) -> Int {
+  proved require 0 <= count <= handful
+  claim 0 <= result <= count
+
+  limits = all_limits[toll * (handful + 1) + count]
+  masks.first_set_bit(u64(masks.bitmask_x32(living => bits < limits[living])) | (u64(1) << count))
+}
+
+fn limits_for(count: Newts, toll: Toll) -> Limits {
+  (lives, dies) = (F64(100 - toll) / 100.0, F64(toll) / 100.0)
+  var limits = [u32(0); handful], chance = 0.0, ways = 1.0
+  for living in 0..count {
+    chance += ways * lives.powi(living) * dies.powi(count - living)
+    ways *= F64(count - living) / F64(living + 1)
+    limits[living] = u32((chance * 4_294_967_296.0).round().to_int_clamped(0, u32.max_value()))
+  }
+
+  limits
 }
 
 // Lays the chances of all the numbers of survivors end to end, and returns the one that `fraction`

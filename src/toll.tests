@@ -33,8 +33,27 @@ test "evenly spaced fractions give each number of survivors its exact share" {
   }
 }
 
+test "the table gives each number of survivors its exact share of the random bits" {
+  for toll in 1..100 {
+    for count in 0..=handful {
+      // These bits are just inside the two ends of the share.
+      var start = 0.0
+      for living, chance in exact_chances(count, toll) {
+        ends = [start + 4e-10, start + chance - 4e-10]
+        start += chance
+        if chance < 1e-9 { continue }
+        for fraction in ends {
+          bits = (fraction * 4_294_967_296.0).to_int() else panic("a fraction is finite")
+          expect look_up(count, toll, u32(bits)) == living
+        }
+      }
+    }
+  }
+}
+
 test "in ponds of any size, survivors have the mean and the spread of independent newts" {
-  (count, toll) = (each(3, 64, 65, 1000, 70_000, reserve.max_capacity), each(1, 37, 90))
+  (count, toll) =
+    (each(3, 32, 33, 64, 65, 1000, 1024, 1025, 70_000, reserve.max_capacity), each(1, 37, 90))
   share = F64(100 - toll) / 100.0
   (mean, variance) = (F64(count) * share, F64(count) * share * (1.0 - share))
   scores = tries(count, toll, 2000).map(living => (F64(living) - mean) / variance.sqrt())

@@ -126,7 +126,7 @@ proof fn drawing_in_order(stream: Stream) {
 }
 
 // The run in one lane.
-spec fn Lanes.state<n>(self, k: Int) -> State {
+spec fn Lanes.state<n, d>(self, k: Int) -> State {
   require 0 <= k < width
 
   State {
@@ -137,7 +137,7 @@ spec fn Lanes.state<n>(self, k: Int) -> State {
   }
 }
 
-spec fn Lanes.is_sound<n>(self, k: Int) -> Bool {
+spec fn Lanes.is_sound<n, d>(self, k: Int) -> Bool {
   require 0 <= k < width
 
   if has_bit(@running, k) {
@@ -151,7 +151,7 @@ spec fn is_empty(newts: [Int]) -> Bool {
   every count in newts { count == 0 }
 }
 
-spec fn Lanes.has_waits<n>(self) -> Bool {
+spec fn Lanes.has_waits<n, d>(self) -> Bool {
   @ponds.has_fresh_rates() and @ponds.has_fresh_starts() and every k in 0..width {
     identical(@total_rates[k], @state(k).total_rate(@ponds.model))
       and identical(@waits[k], @draws.wait[k] / @total_rates[k])
@@ -248,14 +248,14 @@ proof fn choice_is_right(
 }
 
 // What's true between steps.
-spec fn Lanes.is_ready<n>(self, model: Model) -> Bool {
+spec fn Lanes.is_ready<n, d>(self, model: Model) -> Bool {
   identical(@ponds.model, model)
     and @ponds.has_fresh_rates()
     and are_routes(@routes, model)
     and every k in 0..width { @is_sound(k) }
 }
 
-spec fn Lanes.has_ended<n>(self, k: Int, model: Model) -> Bool {
+spec fn Lanes.has_ended<n, d>(self, k: Int, model: Model) -> Bool {
   require 0 <= k < width
 
   has_bit(@running, k)
@@ -263,7 +263,7 @@ spec fn Lanes.has_ended<n>(self, k: Int, model: Model) -> Bool {
     and identical(@total_rates[k], @state(k).total_rate(model))
 }
 
-spec fn Lanes.keeps_other_lanes<n>(self, before: Lanes<n>, k: Int) -> Bool {
+spec fn Lanes.keeps_other_lanes<n, d>(self, before: Lanes<n, d>, k: Int) -> Bool {
   every j in 0..width {
     j == k
       or (identical(@state(j), before.state(j))
@@ -272,7 +272,7 @@ spec fn Lanes.keeps_other_lanes<n>(self, before: Lanes<n>, k: Int) -> Bool {
 }
 
 // Each occupied lane has got partway through its run, or to the end of it if the lane is free.
-spec fn Lanes.are_running<n>(
+spec fn Lanes.are_running<n, d>(
   self,
   occupants: [Int?; width],
   free: u64,
