@@ -86,6 +86,7 @@ pub fn each_run(model: Model, seed: u64, first: Size, count: Size, handle: fn(In
 
 // A lane whose run has ended is given the next one, and stays masked out once there are no more.
 fn fill_lanes<n, d>(model: Model, seed: u64, first: Size, count: Size, handle: fn(Int, Outcome)) {
+  proved require d == 1 or not model.has_droughts()
   claim before pass_on(number, outcome, _) { is_plain_run(model, seed, number, outcome) }
   claim before pass_on(_, outcome, _) {
     rules.fits(model.patches, outcome.newts) and rules.accounts_for_newts(model, outcome.newts)
@@ -150,6 +151,7 @@ inline fn pass_on(number: Int, outcome: Outcome, handle: fn(Int, Outcome)) {
 }
 
 fn Lanes.new<n, d>(model: Model) -> Lanes<n, d> {
+  proved require d == 1 or not model.has_droughts()
   claim result.is_ready(model) and result.running == 0
 
   routes = List.filled_by(model.patches.size, from => Routes(model, from))
@@ -215,7 +217,11 @@ inline fn Lanes.finish<n, d>(self, k: Int, model: Model, seed: u64, number: Int)
   claim rules.fits(model.patches, result.newts) and rules.accounts_for_newts(model, result.newts)
 
   outcome = @outcome(k, model) else return plain.run(model, seed, number)
-  proof rules.newts_are_accounted_for(model, Stream(seed, number), outcome.events)
+  proof rules.newts_are_accounted_for(
+    model,
+    Stream(seed, number),
+    outcome.events + outcome.droughts,
+  )
   proof if plain.run(model, seed, number) returns expected {
     rules.ends_one_way(model, Stream(seed, number), outcome, expected)
   }
@@ -271,6 +277,16 @@ inline fn Lanes.step<n, d>(edit self, model: Model) -> u64 {
     }
   }
 
+  // A drought does just what README.md says that it may.
+  claim every k in 0..width {
+    before = (old self).state(k)
+    if result == 0 and has_bit(@running, k) and before.has_drought_next(model) {
+      rules.is_fair_drought(model, before.weather, before.newts, @ponds.newts(k))
+    }
+  } by {
+    rules.drought_is_fair(model, (old self).weather[k], (old @ponds).newts(k))
+  }
+
   spec before = self
   @find_waits()
   prove every k in 0..width { identical(@state(k), before.state(k)) }
@@ -293,6 +309,10 @@ inline fn Lanes.step<n, d>(edit self, model: Model) -> u64 {
       } else {
         before.ponds.newts(k)
       }
+  }
+
+  prove every k in 0..width {
+    if has_bit(@running, k) { identical(@weather[k], before.state(k).next_weather(model)) }
   }
 
   0
@@ -338,14 +358,18 @@ simd fn Lanes.take_events<n, d>(edit self, death: F32, years: F64) -> Choices {
           @clock[k],
           @sources[k],
           has_bit(result.moving, k),
+          has_bit(result.drying, k),
         )
       } else {
         @clock[k].is_nan()
           and @ponds.newts(k) == (old @ponds).newts(k)
           and not has_bit(result.moving, k)
+          and not has_bit(result.drying, k)
       }
     }
   }
+
+  claim d == 1 or result.drying == 0
 
   spec before = self
   var targets = [F32(0); width]
@@ -374,12 +398,14 @@ simd fn Lanes.take_events<n, d>(edit self, death: F32, years: F64) -> Choices {
   for k in 0..width { times[k] = @clock[k] - F64(@waits[k]) }
   prove every k in 0..width {
     if has_bit(@running, k) {
-      identical(times[k], lane_time(model, before.state(k)))
+      identical(times[k], lane_event_time(model, before.state(k)))
     } else {
       times[k].is_nan()
     }
   }
 
+  spec event_counts = counts
+  spec event_moving = moving
   var drying: u64 = 0
   if d == 1 {
     drying = masks.bitmask_x64(k => @due[k] < times[k])
@@ -392,6 +418,20 @@ simd fn Lanes.take_events<n, d>(edit self, death: F32, years: F64) -> Choices {
     }
 
     moving &= ~drying
+  }
+
+  prove every k in 0..width {
+    has_bit(moving, k) == (has_bit(event_moving, k) and not has_bit(drying, k))
+      and counts[k] == (if has_bit(drying, k) { chosen.count[k] } else { event_counts[k] })
+  }
+
+  prove every k in 0..width {
+    if has_bit(@running, k) {
+      identical(times[k], lane_time(model, before.state(k)))
+        and has_bit(drying, k) == lane_dries(model, before.state(k))
+    } else {
+      times[k].is_nan() and not has_bit(drying, k)
+    }
   }
 
   if is_any_after(times, years) {
@@ -413,6 +453,7 @@ simd fn Lanes.take_events<n, d>(edit self, death: F32, years: F64) -> Choices {
         chosen.pond[k],
         counts[k],
         has_bit(moving, k),
+        has_bit(drying, k),
       )
     } else {
       counts[k] == 0
@@ -420,14 +461,16 @@ simd fn Lanes.take_events<n, d>(edit self, death: F32, years: F64) -> Choices {
   } by {
     if has_bit(@running, k) {
       lateness_is_right(model, before.state(k))
-      choice_is_right(
-        model,
-        before.state(k),
-        chosen.pond[k],
-        chosen.count[k],
-        counts[k],
-        has_bit(moving, k),
-      )
+      if not has_bit(drying, k) {
+        choice_is_right(
+          model,
+          before.state(k),
+          chosen.pond[k],
+          chosen.count[k],
+          counts[k],
+          has_bit(moving, k),
+        )
+      }
     }
   }
 
@@ -575,7 +618,14 @@ simd fn Lanes.finish_moves<n, d>(edit self, model: Model, moving: u64) {
     if has_bit(moving, k) { has_room(model, @ponds.newts(k), @sources[k]) }
   }
 
+  proved require @has_due_times() and (d == 1 or not model.has_droughts())
   claim never panics
+  claim @has_due_times()
+  claim d == 1 or identical(@weather, old @weather)
+  claim every k in 0..width {
+    identical(@weather[k], (old self).weather_after_move(model, k, has_bit(moving, k)))
+  }
+
   claim identical(@ponds.model, model) and @ponds.has_fresh_rates()
   claim every k in 0..width {
     newts = (old @ponds).newts(k)
@@ -596,6 +646,12 @@ simd fn Lanes.finish_moves<n, d>(edit self, model: Model, moving: u64) {
         == if is_done { arrived(model, newts, @sources[k], @route_bits[k]) } else { newts }
     }
 
+    invariant @has_due_times()
+    invariant every k in 0..width {
+      is_done = has_bit(moving, k) and not has_bit(left, k)
+      identical(@weather[k], (old self).weather_after_move(model, k, is_done))
+    }
+
     k = masks.first_set_bit(left)
     left = masks.clear_first_set_bit(left)
     from = Size(@sources[k])
@@ -608,6 +664,7 @@ simd fn Lanes.finish_moves<n, d>(edit self, model: Model, moving: u64) {
       @ponds.set_count(from, k, @ponds.count(from, k) + 1)
     }
 
+    proof unfold rules.weather_for_move(model, @weather[k], from, @route_bits[k], @clock[k])
     if d == 1 and model.dryness(to) > @weather[k].reach {
       @set_weather(k, @weather[k].redrawn(model.dryness(to), @clock[k]))
     }
@@ -616,24 +673,65 @@ simd fn Lanes.finish_moves<n, d>(edit self, model: Model, moving: u64) {
 
 // Takes the toll in each lane that has a drought, and draws its next one.
 simd fn Lanes.finish_droughts<n, d>(edit self, model: Model, drying: u64) {
+  proved require identical(@ponds.model, model) and @ponds.has_fresh_rates() and @has_due_times()
+  claim never panics except [count_drought]
+  claim identical(@ponds.model, model) and @ponds.has_fresh_rates() and @has_due_times()
+  claim every k in 0..width { @has_dried(old self, model, k, has_bit(drying, k)) }
+
   simd512.enable()
   var left = drying
   while left != 0 {
-    k = masks.first_set_bit(left)
-    left = masks.clear_first_set_bit(left)
-    var reach: Dryness = 0.0
-    weather = copy @weather[k]
-    for pond in 0..model.patches.size {
-      figure = model.dryness(pond)
-      if figure == 0.0 { continue }
-      count = weather.survivors(model, pond, @ponds.count(pond, k))
-      @ponds.set_count(pond, k, u32(count))
-      if count > 0 and figure > reach { reach = figure }
+    invariant identical(@ponds.model, model) and @ponds.has_fresh_rates() and @has_due_times()
+    invariant every k in 0..width {
+      if has_bit(left, k) { has_bit(drying, k) }
     }
 
+    invariant every k in 0..width {
+      @has_dried(old self, model, k, has_bit(drying, k) and not has_bit(left, k))
+    }
+
+    k = masks.first_set_bit(left)
+    left = masks.clear_first_set_bit(left)
+    weather = copy @weather[k]
+    reach = dry_ponds(edit @ponds, k, model, weather)
     @set_weather(k, weather.redrawn(reach, @clock[k]))
-    @droughts[k] += 1
+    count_drought(edit @droughts[k])
   }
+}
+
+// This would overflow only after 2^63 droughts, which can't be proved never to come.
+inline fn count_drought(edit droughts: Int) { droughts += 1 }
+
+// Takes a drought's toll in one lane, and returns the reach that the next one needs.
+inline fn dry_ponds<n>(edit ponds: Ponds<n>, k: Int, model: Model, weather: Weather) -> Dryness {
+  proved require 0 <= k < width and identical(ponds.model, model) and ponds.has_fresh_rates()
+  claim never panics
+  claim identical(ponds.model, model) and ponds.has_fresh_rates()
+  claim every j in 0..width { j == k or ponds.newts(j) == (old ponds).newts(j) }
+  claim ponds.newts(k) == rules.dried(model, weather, (old ponds).newts(k))
+  claim identical(result, rules.reach_before(model, ponds.newts(k), model.patches.size))
+
+  spec before = ponds.newts(k)
+  spec after = rules.dried(model, weather, before)
+  var reach: Dryness = 0.0
+  for pond in 0..model.patches.size {
+    invariant identical(ponds.model, model) and ponds.has_fresh_rates()
+    invariant every j in 0..width { j == k or ponds.newts(j) == (old ponds).newts(j) }
+    invariant every at, count in ponds.newts(k) {
+      count == if at < pond { after[at] } else { before[at] }
+    }
+
+    invariant identical(reach, rules.reach_before(model, after, pond))
+
+    proof unfold rules.left_by(model, weather, pond, before[pond])
+    figure = model.dryness(pond)
+    if figure == 0.0 { continue }
+    count = weather.survivors(model, pond, ponds.count(pond, k))
+    ponds.set_count(pond, k, u32(count))
+    if count > 0 and figure > reach { reach = figure }
+  }
+
+  reach
 }
 
 // The two have the same newts in each pond, the same numbers of events and droughts, and the same

@@ -22,10 +22,11 @@ pub fn run(model: Model, seed: u64, number: Int) -> Outcome {
   var weather = Weather(model, stream), droughts = 0
   spec start = stream
   loop {
-    spec state = State { newts, numbers: rules.draw(stream), clock, events }
+    spec state = State { newts, numbers: rules.draw(stream), weather, clock, events, droughts }
 
     invariant fits(model.patches, newts) and events >= 0 and 0.0 <= clock <= model.years
-    invariant identical(state, rules.state_after(model, start, events))
+    invariant droughts >= 0 and not (weather.due < 0.0)
+    invariant identical(state, rules.state_after(model, start, events + droughts))
 
     spec before = state
     var total_rate = F32(0)
@@ -37,15 +38,15 @@ pub fn run(model: Model, seed: u64, number: Int) -> Outcome {
 
     proof unfold rules.draw(stream)
     next_time = clock + waiting_time(total_rate, stream.fraction())
-    prove identical(next_time, before.next_time(model))
+    prove identical(next_time, before.event_time(model))
     if weather.due < next_time {
       if weather.due > model.years { break }
 
-      // The drought takes the place of the event, whose other three numbers go unused.
-      for _ in 0..3 { _ = stream.next() }
+      skip_event(edit stream)
       droughts += 1
       clock = weather.due
       weather = weather.redrawn(dry_ponds(model, weather, edit newts), clock)
+      prove newts == before.next_newts(model)
       continue
     }
 
@@ -57,17 +58,41 @@ pub fn run(model: Model, seed: u64, number: Int) -> Outcome {
     prove newts == before.next_newts(model)
     events += 1
     clock = next_time
-    if event is :move(_, to) { weather = weather.reaching(model.dryness(to), clock) }
+    if event is :move(_, to) and model.dryness(to) > weather.reach {
+      weather = weather.redrawn(model.dryness(to), clock)
+    }
+
+    prove identical(weather, before.next_weather(model))
   }
 
-  proof rules.newts_are_accounted_for(model, start, events)
+  proof rules.newts_are_accounted_for(model, start, events + droughts)
   Outcome { newts, events, droughts, last_event: clock }
+}
+
+// A drought takes the place of an event, whose other three numbers go unused.
+fn skip_event(edit stream: Stream) {
+  claim stream == rules.pick(old stream).rest
+
+  _ = (stream.next(), stream.next(), stream.next())
 }
 
 // Takes the toll of the drought that's due, and returns the reach that the next one needs.
 fn dry_ponds(model: Model, weather: Weather, edit newts: [Int]) -> Dryness {
+  proved require fits(model.patches, newts)
+  claim newts == rules.dried(model, weather, old newts)
+  claim identical(result, rules.reach_before(model, newts, newts.size))
+  claim rules.is_fair_drought(model, weather, old newts, newts)
+
+  spec after = rules.dried(model, weather, newts)
+  proof rules.drought_is_fair(model, weather, newts)
   var reach: Dryness = 0.0
   for pond in 0..newts.size {
+    invariant every at, count in newts {
+      count == if at < pond { after[at] } else { (old newts)[at] }
+    }
+
+    invariant identical(reach, rules.reach_before(model, after, pond))
+
     newts[pond] = weather.survivors(model, pond, newts[pond])
     if newts[pond] > 0 and model.dryness(pond) > reach { reach = model.dryness(pond) }
   }

@@ -5,7 +5,9 @@
 part proofs/rules
 
 import ./model { Intensity, Model, Outcome, Patch }
+import ./reserve { Dryness }
 import ./stream { Stream, logarithm_is_in_range, to_fraction }
+import ./weather { Weather }
 
 // The four random numbers of one event. The first decides when it comes.
 pub spec data Numbers { logarithm: F32, picks: Picks }
@@ -13,8 +15,16 @@ pub spec data Numbers { logarithm: F32, picks: Picks }
 // The other three decide what it is. `rest` is the stream after them.
 pub spec data Picks { pond: F32, kind: F32, route: u32, rest: Stream }
 
-// A run between two events. The numbers are for the next one.
-pub spec data State { newts: List<Int>, numbers: Numbers, clock: F64, events: Int }
+// A run between two steps, each of which is an event or a drought. The numbers are for the next
+// event, and go unused if a drought comes first.
+pub spec data State {
+  newts: List<Int>,
+  numbers: Numbers,
+  weather: Weather,
+  clock: F64,
+  events: Int,
+  droughts: Int,
+}
 
 pub spec type Kind = birth | death | move
 
@@ -125,13 +135,83 @@ pub spec fn moved(patches: [Patch], newts: [Int], from: Int, to: Int) -> List<In
   left.with_item_at(to, left[to] + 1)
 }
 
+// How many of a pond's newts the drought that's due leaves.
+pub spec fn left_by(model: Model, weather: Weather, pond: Int, count: Int) -> Int {
+  opaque
+
+  require 0 <= pond < model.patches.size, 0 <= count <= model.patches[pond].capacity
+  claim 0 <= result <= count
+
+  if not weather.dries(model.dryness(pond)) { return count }
+  weather.after_toll(model.toll, pond, count)
+}
+
+pub spec fn dried(model: Model, weather: Weather, newts: [Int]) -> List<Int> {
+  opaque
+
+  require fits(model.patches, newts)
+  claim fits(model.patches, result)
+  claim every pond in 0..newts.size { result[pond] == left_by(model, weather, pond, newts[pond]) }
+
+  range_list(0, newts.size).map(pond => left_by(model, weather, pond, newts[pond]))
+}
+
+// A drought adds no newt to any pond, and so moves none. It leaves alone a pond that never dries.
+// And if it takes a newt from one pond, then every pond that dries as often or more pays the toll.
+pub spec fn is_fair_drought(model: Model, weather: Weather, before: [Int], after: [Int]) -> Bool {
+  fits(model.patches, before)
+    and fits(model.patches, after)
+    and every pond, patch in model.patches {
+      after[pond] <= before[pond]
+        and if after[pond] < before[pond] {
+          patch.dries > 0.0 and model.toll > 0 and every other, its in model.patches {
+            if its.dries >= patch.dries {
+              after[other] == weather.after_toll(model.toll, other, before[other])
+            }
+          }
+        }
+    }
+}
+
+// The largest figure among the ponds before `end` that have newts.
+pub spec fn reach_before(model: Model, newts: [Int], end: Int) -> Dryness {
+  if end <= 0 or end > model.patches.size or end > newts.size { return 0.0 }
+  earlier = reach_before(model, newts, end - 1)
+  if newts[end - 1] > 0 and model.dryness(end - 1) > earlier {
+    model.dryness(end - 1)
+  } else {
+    earlier
+  }
+}
+
+// The weather once a newt has set out, which is the only way for an empty pond to get one.
+pub spec fn weather_for_move(
+  model: Model,
+  weather: Weather,
+  from: Int,
+  bits: u32,
+  now: F64,
+) -> Weather {
+  opaque
+
+  if from < 0 or from >= model.patches.size { return weather }
+  figure = model.dryness(destination(model, from, bits))
+  if figure > weather.reach { weather.redrawn(figure, now) } else { weather }
+}
+
 pub spec fn State.total_rate(self, model: Model) -> F32 {
   rate_before(model, @newts, model.patches.size)
 }
 
 // When the next event would come.
-pub spec fn State.next_time(self, model: Model) -> F64 {
+pub spec fn State.event_time(self, model: Model) -> F64 {
   @clock + F64(-@numbers.logarithm / @total_rate(model))
+}
+
+pub spec fn State.has_drought_next(self, model: Model) -> Bool { @weather.due < @event_time(model) }
+
+pub spec fn State.next_time(self, model: Model) -> F64 {
+  if @has_drought_next(model) { @weather.due } else { @event_time(model) }
 }
 
 pub spec fn State.is_over(self, model: Model) -> Bool { @next_time(model) > model.years }
@@ -141,10 +221,11 @@ pub spec fn State.source(self, model: Model) -> Int {
   pond_at(model, @newts, @numbers.picks.pond * @total_rate(model), model.patches.size)
 }
 
-// Whether the next event is that a newt sets out.
+// Whether the next step is that a newt sets out.
 pub spec fn State.sets_out(self, model: Model) -> Bool {
   pond = @source(model)
-  pond >= 0
+  not @has_drought_next(model)
+    and pond >= 0
     and fits(model.patches, @newts)
     and kind_of(model.patches[pond], model.death, @newts[pond], @numbers.picks.kind) is :move
 }
@@ -155,8 +236,11 @@ pub spec fn State.next_newts(self, model: Model) -> List<Int> {
   claim if fits(model.patches, @newts) { fits(model.patches, result) }
   claim if @sets_out(model) { result.sum() == @newts.sum() }
 
+  if not fits(model.patches, @newts) { return @newts }
+  if @has_drought_next(model) { return dried(model, @weather, @newts) }
+
   pond = @source(model)
-  if pond < 0 or not fits(model.patches, @newts) { return @newts }
+  if pond < 0 { return @newts }
   (patch, count) = (model.patches[pond], @newts[pond])
   match kind_of(patch, model.death, count, @numbers.picks.kind) {
     :birth => @newts.with_item_at(pond, min(count + 1, patch.capacity))
@@ -165,45 +249,67 @@ pub spec fn State.next_newts(self, model: Model) -> List<Int> {
   }
 }
 
+pub spec fn State.next_weather(self, model: Model) -> Weather {
+  if @has_drought_next(model) {
+    @weather.redrawn(reach_before(model, @next_newts(model), model.patches.size), @next_time(model))
+  } else if @sets_out(model) {
+    weather_for_move(model, @weather, @source(model), @numbers.picks.route, @next_time(model))
+  } else {
+    @weather
+  }
+}
+
 pub spec fn State.next(self, model: Model) -> State {
   State {
     newts: @next_newts(model),
     numbers: draw(@numbers.picks.rest),
+    weather: @next_weather(model),
     clock: @next_time(model),
-    events: @events + 1,
+    events: if @has_drought_next(model) { @events } else { @events + 1 },
+    droughts: if @has_drought_next(model) { @droughts + 1 } else { @droughts },
   }
 }
 
 pub spec fn first_state(model: Model, stream: Stream) -> State {
   newts = model.patches.map(patch => Int(patch.newts))
-  State { newts, numbers: draw(stream), clock: 0.0, events: 0 }
+  State {
+    newts,
+    numbers: draw(stream),
+    weather: Weather(model, stream),
+    clock: 0.0,
+    events: 0,
+    droughts: 0,
+  }
 }
 
-// A run after some events. If it's over sooner, then it stays as it ended.
-pub spec fn state_after(model: Model, stream: Stream, events: Int) -> State {
+// A run after some steps. If it's over sooner, then it stays as it ended.
+pub spec fn state_after(model: Model, stream: Stream, steps: Int) -> State {
   opaque
 
   claim fits(model.patches, result.newts)
   claim result.numbers.are_in_range()
 
-  if events <= 0 { return first_state(model, stream) }
-  earlier = state_after(model, stream, events - 1)
+  if steps <= 0 { return first_state(model, stream) }
+  earlier = state_after(model, stream, steps - 1)
   if earlier.is_over(model) { earlier } else { earlier.next(model) }
 }
 
 pub spec fn State.matches(self, outcome: Outcome) -> Bool {
-  @newts == outcome.newts and @events == outcome.events and identical(@clock, outcome.last_event)
+  @newts == outcome.newts
+    and @events == outcome.events
+    and @droughts == outcome.droughts
+    and identical(@clock, outcome.last_event)
 }
 
 // This is how the run with this stream ends.
 pub spec fn ends_as(model: Model, stream: Stream, outcome: Outcome) -> Bool {
-  end = state_after(model, stream, outcome.events)
+  end = state_after(model, stream, outcome.events + outcome.droughts)
   end.is_over(model) and end.matches(outcome)
 }
 
-// Without deaths no newt is lost, and without births none is gained, however they move.
+// Without deaths or droughts no newt is lost, and without births none is gained, however they move.
 pub spec fn accounts_for_newts(model: Model, newts: [Int]) -> Bool {
   at_first = model.patches.map(patch => Int(patch.newts)).sum()
-  (if model.death == 0.0 { newts.sum() >= at_first })
+  (if model.death == 0.0 and not model.has_droughts() { newts.sum() >= at_first })
     and if every patch in model.patches { patch.fertility == 0.0 } { newts.sum() <= at_first }
 }

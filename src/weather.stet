@@ -14,7 +14,7 @@ import random { Rng }
 import ./model { Model }
 import ./reserve { Dryness, Newts }
 import ./stream { Stream }
-import ./toll
+import ./toll { Toll }
 
 pub type Weather {
   pub readonly due: F64 = F64.infinity(),  // in years from the start
@@ -23,12 +23,29 @@ pub type Weather {
   seed: u64 = 0,  // for which newts die
   rng: Rng,
 }
+  claim @severity >= 0.0
 
 // Weather with no drought to come.
-pub fn Weather.calm() -> Weather { Weather { rng: random.new(0) } }
+pub fn Weather.calm() -> Weather {
+  claim never panics
+  claim terminates
+  claim identical(result.due, F64.infinity())
+
+  Weather { rng: random.new(0) }
+}
 
 // The weather at the start of the run that has this stream.
 pub fn Weather.new(model: Model, stream: Stream) -> Weather {
+  claim never panics
+  claim terminates
+  claim not (result.due < 0.0)
+  claim if not model.has_droughts() { identical(result, Weather.calm()) }
+  claim every pond, patch in model.patches {
+    if patch.newts > 0 { model.dryness(pond) <= result.reach }
+  }
+
+  if not model.has_droughts() { return Weather.calm() }
+
   var reach: Dryness = 0.0
   for pond, patch in model.patches {
     if patch.newts > 0 and model.dryness(pond) > reach { reach = model.dryness(pond) }
@@ -39,6 +56,11 @@ pub fn Weather.new(model: Model, stream: Stream) -> Weather {
 
 // Draws the first drought after `now` that would dry a pond with the figure `reach`.
 pub inline fn Weather.redrawn(self, reach: Dryness, now: F64) -> Weather {
+  claim never panics
+  claim terminates
+  claim result.reach == reach
+  claim if now >= 0.0 { not (result.due < 0.0) }
+
   if reach == 0.0 { return Weather { rng: @rng } }
 
   var rng = @rng
@@ -48,12 +70,6 @@ pub inline fn Weather.redrawn(self, reach: Dryness, now: F64) -> Weather {
   Weather { due: now + wait, reach, severity, seed, rng }
 }
 
-// The weather once a newt has set out for a pond with this figure. That's the only way for an empty
-// pond to get one.
-pub inline fn Weather.reaching(self, figure: Dryness, now: F64) -> Weather {
-  if figure > @reach { @redrawn(figure, now) } else { self }
-}
-
 // Whether the drought that's due dries a pond with this figure.
 pub inline fn Weather.dries(self, figure: Dryness) -> Bool { figure > @severity }
 
@@ -61,7 +77,16 @@ pub inline fn Weather.dries(self, figure: Dryness) -> Bool { figure > @severity 
 pub inline fn Weather.survivors(self, model: Model, pond: Size, count: Newts) -> Newts {
   require pond < model.patches.size
 
-  if not @dries(model.dryness(pond)) { return count }
+  if @dries(model.dryness(pond)) { @after_toll(model.toll, pond, count) } else { count }
+}
+
+// How many are left if the pond dries.
+pub inline fn Weather.after_toll(self, percent: Toll, pond: Size, count: Newts) -> Newts {
+  claim never panics
+  claim terminates
+  claim result <= count
+  claim if percent == 100 { result == 0 }
+
   var rng = random.stream(@seed, pond)
-  toll.survivors(count, model.toll, edit rng)
+  toll.survivors(count, percent, edit rng)
 }

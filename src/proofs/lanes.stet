@@ -3,16 +3,26 @@ part of lanes
 
 // A lane's clock may stop short of the end of its run, if that's beyond the horizon.
 spec fn has_stopped(model: Model, state: State) -> Bool {
-  state.is_over(model) or (model.years > horizon and state.total_rate(model) > 0.0)
+  state.is_over(model)
+    or (model.years > horizon
+      and (state.total_rate(model) > 0.0 or state.weather.due <= model.years))
 }
 
 spec fn is_in_range(state: State) -> Bool {
-  state.numbers.are_in_range() and 0.0 <= state.clock <= horizon
+  state.numbers.are_in_range() and 0.0 <= state.clock <= horizon and not (state.weather.due < 0.0)
 }
 
 // The lanes subtract a negative wait, where the rules add a positive one.
-spec fn lane_time(model: Model, state: State) -> F64 {
+spec fn lane_event_time(model: Model, state: State) -> F64 {
   state.clock - F64(state.numbers.logarithm / state.total_rate(model))
+}
+
+spec fn lane_dries(model: Model, state: State) -> Bool {
+  state.weather.due < lane_event_time(model, state)
+}
+
+spec fn lane_time(model: Model, state: State) -> F64 {
+  if lane_dries(model, state) { state.weather.due } else { lane_event_time(model, state) }
 }
 
 proof fn quotient_is_negated(logarithm: F32, total: F32) {
@@ -70,7 +80,8 @@ proof fn lateness_is_right(model: Model, state: State) {
     not state.is_over(model)
       and identical(time, state.next_time(model))
       and 0.0 <= time <= horizon
-      and 0.0 <= state.numbers.picks.pond * total < total
+      and lane_dries(model, state) == state.has_drought_next(model)
+      and (lane_dries(model, state) or 0.0 <= state.numbers.picks.pond * total < total)
   }
 
   rules.starts_rise(model, state.newts, 0, model.patches.size)
@@ -132,19 +143,23 @@ spec fn Lanes.state<n, d>(self, k: Int) -> State {
   State {
     newts: @ponds.newts(k),
     numbers: @draws.lane(k),
+    weather: @weather[k],
     clock: @clock[k],
-    events: @steps - @first_step[k],
+    events: @steps - @first_step[k] - @droughts[k],
+    droughts: @droughts[k],
   }
 }
 
 spec fn Lanes.is_sound<n, d>(self, k: Int) -> Bool {
   require 0 <= k < width
 
-  if has_bit(@running, k) {
-    is_in_range(@state(k))
-  } else {
-    @clock[k].is_nan() and is_empty(@ponds.newts(k))
-  }
+  identical(@due[k], @weather[k].due)
+    and (d == 1 or identical(@weather[k], Weather.calm()))
+    and if has_bit(@running, k) {
+      is_in_range(@state(k))
+    } else {
+      @clock[k].is_nan() and is_empty(@ponds.newts(k))
+    }
 }
 
 spec fn is_empty(newts: [Int]) -> Bool {
@@ -178,7 +193,8 @@ spec fn arrived(model: Model, newts: [Int], from: Int, bits: u32) -> List<Int> {
   newts.with_item_at(pond, newts[pond] + 1)
 }
 
-// A lane's event has been taken, except that a newt that has set out isn't in any pond yet.
+// A lane's event has been taken, except that a newt that has set out isn't in any pond yet. Or
+// else its clock has moved on to a drought, which hasn't yet taken its toll.
 spec fn has_taken_event(
   model: Model,
   state: State,
@@ -186,14 +202,22 @@ spec fn has_taken_event(
   clock: F64,
   source: Int,
   is_moving: Bool,
+  is_drying: Bool,
 ) -> Bool {
   not state.is_over(model)
     and identical(clock, state.next_time(model))
     and 0.0 <= clock <= horizon
     and is_moving == state.sets_out(model)
-    and (if is_moving { has_room(model, newts, source) })
-    and state.next_newts(model)
-      == if is_moving { arrived(model, newts, source, state.numbers.picks.route) } else { newts }
+    and is_drying == state.has_drought_next(model)
+    and (if is_moving {
+      has_room(model, newts, source) and source == state.source(model)
+    })
+    and if is_drying {
+      newts == state.newts
+    } else {
+      state.next_newts(model)
+        == if is_moving { arrived(model, newts, source, state.numbers.picks.route) } else { newts }
+    }
 }
 
 spec fn is_chosen_right(
@@ -203,10 +227,17 @@ spec fn is_chosen_right(
   pond: Int,
   count: Int,
   is_moving: Bool,
+  is_drying: Bool,
 ) -> Bool {
-  0 <= pond < state.newts.size
-    and count <= room_in(model, pond)
-    and has_taken_event(model, state, state.newts.with_item_at(pond, count), clock, pond, is_moving)
+  // With no events to choose from, the pond may be one that only fills up the last group.
+  newts = if 0 <= pond < state.newts.size {
+    state.newts.with_item_at(pond, count)
+  } else {
+    state.newts
+  }
+
+  count <= room_in(model, pond)
+    and has_taken_event(model, state, newts, clock, pond, is_moving, is_drying)
 }
 
 proof fn choice_is_right(
@@ -218,6 +249,7 @@ proof fn choice_is_right(
   is_moving: Bool,
 ) {
   require rules.fits(model.patches, state.newts), state.numbers.are_in_range()
+  require not state.has_drought_next(model)
   require 0 <= pond < state.newts.size, pond == state.source(model), count == state.newts[pond]
 
   spec terms = terms_in(model, pond)
@@ -247,9 +279,45 @@ proof fn choice_is_right(
   unfold arrived(model, newts, pond, state.numbers.picks.route)
 }
 
+spec fn Lanes.has_due_times<n, d>(self) -> Bool {
+  every k in 0..width { identical(@due[k], @weather[k].due) }
+}
+
+spec fn Lanes.weather_after_move<n, d>(self, model: Model, k: Int, has_moved: Bool) -> Weather {
+  require 0 <= k < width
+
+  if not has_moved { return @weather[k] }
+  rules.weather_for_move(model, @weather[k], @sources[k], @route_bits[k], @clock[k])
+}
+
+// A lane has had the drought that was due in it before, or else it's as it was.
+spec fn Lanes.has_dried<n, d>(
+  self,
+  before: Lanes<n, d>,
+  model: Model,
+  k: Int,
+  is_done: Bool,
+) -> Bool {
+  require 0 <= k < width, identical(before.ponds.model, model)
+
+  (newts, weather) = (before.ponds.newts(k), before.weather[k])
+  if not is_done {
+    return @ponds.newts(k) == newts
+      and identical(@weather[k], weather)
+      and @droughts[k] == before.droughts[k]
+  }
+
+  after = rules.dried(model, weather, newts)
+  reach = rules.reach_before(model, after, model.patches.size)
+  @ponds.newts(k) == after
+    and identical(@weather[k], weather.redrawn(reach, before.clock[k]))
+    and @droughts[k] == before.droughts[k] + 1
+}
+
 // What's true between steps.
 spec fn Lanes.is_ready<n, d>(self, model: Model) -> Bool {
-  identical(@ponds.model, model)
+  (d == 1 or not model.has_droughts())
+    and identical(@ponds.model, model)
     and @ponds.has_fresh_rates()
     and are_routes(@routes, model)
     and every k in 0..width { @is_sound(k) }
@@ -260,6 +328,7 @@ spec fn Lanes.has_ended<n, d>(self, k: Int, model: Model) -> Bool {
 
   has_bit(@running, k)
     and has_stopped(model, @state(k))
+    and identical(@due[k], @weather[k].due)
     and identical(@total_rates[k], @state(k).total_rate(model))
 }
 

@@ -22,12 +22,21 @@ pub proof fn kind_has_a_rate(patch: Patch, death: Intensity, count: Int, fractio
   prove if death == 0.0 { birth + death == birth }
 }
 
-pub proof fn newts_are_accounted_for(model: Model, stream: Stream, events: Int) {
-  claim accounts_for_newts(model, state_after(model, stream, events).newts)
+pub proof fn drought_is_fair(model: Model, weather: Weather, newts: [Int]) {
+  require fits(model.patches, newts)
+  claim is_fair_drought(model, weather, newts, dried(model, weather, newts))
+}
 
-  if events > 0 {
-    newts_are_accounted_for(model, stream, events - 1)
-    spec state = state_after(model, stream, events - 1)
+pub proof fn newts_are_accounted_for(model: Model, stream: Stream, steps: Int) {
+  claim accounts_for_newts(model, state_after(model, stream, steps).newts)
+
+  if steps > 0 {
+    newts_are_accounted_for(model, stream, steps - 1)
+    spec state = state_after(model, stream, steps - 1)
+    drought_is_fair(model, state.weather, state.newts)
+    spec after = dried(model, state.weather, state.newts)
+    prove after.sum() <= state.newts.sum()
+    prove if not model.has_droughts() { after == state.newts }
     spec pond = state.source(model)
     if pond >= 0 {
       kind_has_a_rate(model.patches[pond], model.death, state.newts[pond], state.numbers.picks.kind)
@@ -121,7 +130,9 @@ pub proof fn target_is_in(model: Model, newts: [Int], target: F32, pond: Int, en
 
 // The run with this stream gets to this state.
 pub spec fn is_on_course(model: Model, stream: Stream, state: State) -> Bool {
-  state.events >= 0 and identical(state, state_after(model, stream, state.events))
+  state.events >= 0
+    and state.droughts >= 0
+    and identical(state, state_after(model, stream, state.events + state.droughts))
 }
 
 pub proof fn starts_on_course(model: Model, stream: Stream) {
@@ -145,7 +156,9 @@ pub proof fn ends_one_way(model: Model, stream: Stream, one: Outcome, other: Out
   require ends_as(model, stream, one), ends_as(model, stream, other)
   claim identical(one, other)
 
-  stays_over(model, stream, min(one.events, other.events), max(one.events, other.events))
+  spec steps = one.events + one.droughts
+  spec others = other.events + other.droughts
+  stays_over(model, stream, min(steps, others), max(steps, others))
 }
 
 proof fn first_newts_start_at_zero(model: Model, newts: [Int], target: F32, end: Int) {
@@ -160,6 +173,7 @@ proof fn first_newts_start_at_zero(model: Model, newts: [Int], target: F32, end:
 pub proof fn due_event_has_a_pond(model: Model, state: State) {
   require fits(model.patches, state.newts), state.numbers.are_in_range()
   require 0.0 <= state.clock <= model.years, not state.is_over(model)
+  require not state.has_drought_next(model)
   claim state.source(model) >= 0 and 0.0 <= state.next_time(model) <= model.years
 
   spec total = state.total_rate(model)
