@@ -313,3 +313,27 @@ pub spec fn accounts_for_newts(model: Model, newts: [Int]) -> Bool {
   (if model.death == 0.0 and not model.has_droughts() { newts.sum() >= at_first })
     and if every patch in model.patches { patch.fertility == 0.0 } { newts.sum() <= at_first }
 }
+
+// Droughts are drawn only up to the weather's reach, which never leaves out a pond that has newts.
+pub proof fn no_drought_is_left_out(model: Model, stream: Stream, steps: Int) {
+  spec state = state_after(model, stream, steps)
+  claim every pond, count in state.newts {
+    if count > 0 and model.toll > 0 { model.patches[pond].dries <= state.weather.reach }
+  }
+
+  if steps > 0 {
+    no_drought_is_left_out(model, stream, steps - 1)
+    spec earlier = state_after(model, stream, steps - 1)
+    reach_is_enough(model, earlier.next_newts(model), model.patches.size)
+  }
+}
+
+// If nothing dries, or the toll is 0, every step is an event.
+pub proof fn calm_runs_have_no_droughts(model: Model, stream: Stream, steps: Int) {
+  require model.toll == 0 or every patch in model.patches { patch.dries == 0.0 }
+
+  spec state = state_after(model, stream, steps)
+  claim state.droughts == 0 and identical(state.weather, Weather.calm())
+
+  if steps > 0 { calm_runs_have_no_droughts(model, stream, steps - 1) }
+}

@@ -44,6 +44,17 @@ pub proof fn newts_are_accounted_for(model: Model, stream: Stream, steps: Int) {
   }
 }
 
+proof fn reach_is_enough(model: Model, newts: [Int], end: Int) {
+  require fits(model.patches, newts), 0 <= end <= newts.size
+  claim every pond in 0..end {
+    if newts[pond] > 0 { model.dryness(pond) <= reach_before(model, newts, end) }
+  }
+
+  decreases end
+
+  if end > 0 { reach_is_enough(model, newts, end - 1) }
+}
+
 pub proof fn pond_rate_is_bounded(patch: Patch, death: Intensity, count: Int) {
   claim 0.0 <= pond_rate(patch, death, count) <= 1e29
   claim if count == 0 { pond_rate(patch, death, count) == 0.0 }
