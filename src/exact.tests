@@ -107,3 +107,28 @@ test "a newt that can't breed survives by the textbook's formula" {
   species = Species { birth: 1.0, death: 0.5, migration: 1.0, range: 1.0 }
   expect survival([alone], species, 3.0).is_near((-1.5).exp(), 1e-8)
 }
+
+// Reserves with droughts, and the chances that their owner gave for surviving 10 years.
+pub fn known_chances() -> List<(List<Pond>, Species, F64)> {
+  still = Species { birth: 0.0, death: 0.0, migration: 0.0, range: 300.0 }
+  lively = Species { birth: 1.0, death: 0.25, migration: 0.1, range: 300.0 }
+  home = Pond { name: "", x: 0.0, y: 0.0, capacity: 10, newts: 6, dries: 20.0 }
+  site = Pond { ..home, x: 100.0, capacity: 8, newts: 0 }
+  [
+    (
+      [Pond { ..home, newts: 1 }, Pond { ..site, newts: 1, dries: 5.0 }],
+      Species { ..still, toll: 100 },
+      0.6065,
+    ),
+    ([Pond { ..home, newts: 3 }], still, 0.2173),
+    ([home], lively, 0.2815),
+    ([home, site], lively, 0.3239),
+    ([home, Pond { ..site, dries: 0.0 }], lively, 0.7217),
+  ]
+}
+
+test "droughts give the chances that are known" {
+  set_time_limit(120s)
+  (ponds, species, chance) = each(known_chances())
+  expect survival(ponds, species, 10.0).is_near(chance, 0.00005)
+}

@@ -96,6 +96,46 @@ test "an empty pond isn't chosen when the target rounds up to the total" {
   expect outcome.events == 1 and outcome == plain.run(model, 4, number)
 }
 
+test "droughts give the plain version's runs in ponds of any size, and in many of them" {
+  (size, capacity) = (each(3, 37), each(32, 255, 1024, reserve.max_capacity))
+  ponds = List.filled_by(size, i => reserve.Pond {
+    ..pond(F64(i * 70), 0.0, capacity, capacity - i % 2),
+    dries: [100.0, 0.0, 45.0][i % 3],
+  })
+
+  rate = 1.0 / F64(capacity)
+  species = Species { birth: rate, death: rate, migration: rate, range: 100.0, toll: 30 }
+  outcomes = simulate(Model(ponds, species, 3.0), 6, 0, 9)
+  expect outcomes.any(outcome => outcome.droughts > 1 and outcome.events > 1)
+}
+
+test "a drought comes at the same moment among a million newts as among ten" {
+  species = Species { birth: 0.0, death: 0.0001, migration: 0.0, range: 1.0, toll: 100 }
+  [few, many] = [10, 1_000_000].map(newts => {
+    lake = reserve.Pond { ..pond(0.0, 0.0, 1_000_000, newts), dries: 100.0 }
+    simulate(Model([lake], species, 100.0), 8, 0, width)
+  }) else panic("there are two reserves")
+
+  expect few.map(outcome => outcome.last_event) == many.map(outcome => outcome.last_event)
+  expect many.all(outcome => outcome.droughts == 1 and not outcome.has_survived())
+}
+
+test "droughts take no time once the ponds that dry are empty, however many years are left" {
+  years = each(1e12, 1e300)
+  species = Species { birth: 0.0, death: 0.0, migration: 0.0, range: 1.0, toll: 100 }
+  for outcome in simulate(Model(shallow_trio(), species, years), 9, 0, width) {
+    expect outcome.newts == [0, 0, 1] and outcome.events == 0 and outcome.droughts == 1
+  }
+}
+
+test "a pond that has stood empty for ages dries as soon as a newt is in it" {
+  ponds = [pond(0.0, 0.0, 1, 1), reserve.Pond { ..pond(1e3, 0.0, 1, 0), dries: 0.01 }]
+  species = Species { birth: 0.0, death: 0.0, migration: 0.0001, range: 1.0, toll: 100 }
+  for outcome in simulate(Model(ponds, species, 1e19), 10, 0, width) {
+    expect outcome.newts == [0, 0] and outcome.events == 1 and outcome.droughts == 1
+  }
+}
+
 fn Lanes.counts<n, d>(self, k: Int, model: Model) -> List<Int> {
   List.filled_by(model.patches.size, at => Int(@ponds.count(at, k)))
 }

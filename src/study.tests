@@ -60,3 +60,10 @@ test "a stepping stone and the pond beyond it are simulated together" {
   estimate = findings[3].tally.survival(Confidence.for_all(findings.size))
   expect estimate.low < exact.survival([home, stone, beyond], newt, 4.0) < estimate.high
 }
+
+test "with droughts, an interval holds each chance that's known" {
+  (ponds, species, chance) = each(exact.known_chances())
+  finding = try_option(ponds, [], Settings { species, years: 10.0, runs: 5000, seed: 0 }, 3, 1250)
+  estimate = finding.tally.survival(Confidence.for_all(5))
+  expect estimate.low < chance < estimate.high
+}
