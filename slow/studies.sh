@@ -1,5 +1,5 @@
 #!/bin/sh
-# Times the two studies that the program is tuned on, and checks their reports.
+# Times the studies that the program is tuned on, and checks their reports.
 #
 #     stet build -o tmp/newts && PROGRAM=tmp/newts slow/studies.sh
 set -eu
@@ -14,3 +14,4 @@ study() {
 
 study 4155516621 fenwick --dig 2 --runs 10000
 study 3547594673 scattered --runs 2000
+study 2528854861 heath --dig 2 --runs 50000

@@ -20,3 +20,5 @@ expect_report 1704913338 fenwick --runs 40 --dig 2 --years 30 --seed 7
 expect_report 1796405966 fenwick --runs 9000 --years 1 --death 6
 expect_report 4215186327 scattered --runs 70 --years 20
 expect_report 2151580820 scattered --runs 70 --years 0.5 --migration 2 --range 3000
+expect_report 3388962852 heath
+expect_report 143235223 heath --runs 70 --dig 2 --years 30 --toll 40
