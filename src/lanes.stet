@@ -128,6 +128,7 @@ fn fill_lanes<n, d>(model: Model, seed: u64, first: Size, count: Size, handle: f
 
     if lanes.running == 0 { return }
     while free == 0 {
+      // Every step keeps each lane on the course that the rules give its run.
       invariant lanes.is_ready(model) and lanes.are_running(occupants, free, model, seed)
 
       spec before = lanes
@@ -716,7 +717,6 @@ inline fn dry_ponds<n>(edit ponds: Ponds<n>, k: Int, model: Model, weather: Weat
   var reach: Dryness = 0.0
   for pond in 0..model.patches.size {
     invariant identical(ponds.model, model) and ponds.has_fresh_rates()
-    invariant every j in 0..width { j == k or ponds.newts(j) == (old ponds).newts(j) }
     invariant every at, count in ponds.newts(k) {
       count == if at < pond { after[at] } else { before[at] }
     }

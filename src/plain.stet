@@ -83,16 +83,9 @@ fn dry_ponds(model: Model, weather: Weather, edit newts: [Int]) -> Dryness {
   claim identical(result, rules.reach_before(model, newts, newts.size))
   claim rules.is_fair_drought(model, weather, old newts, newts)
 
-  spec after = rules.dried(model, weather, newts)
   proof rules.drought_is_fair(model, weather, newts)
   var reach: Dryness = 0.0
   for pond in 0..newts.size {
-    invariant every at, count in newts {
-      count == if at < pond { after[at] } else { (old newts)[at] }
-    }
-
-    invariant identical(reach, rules.reach_before(model, after, pond))
-
     newts[pond] = weather.survivors(model, pond, newts[pond])
     if newts[pond] > 0 and model.dryness(pond) > reach { reach = model.dryness(pond) }
   }

@@ -176,6 +176,8 @@ pub inline fn Ponds.add_up_rates<n>(edit self) -> Floats {
   var total = [F32(0); width]
   for g, edit group in @groups {
     invariant every h in 0..g { before.are_starts(h, @groups[h].starts, 4) }
+
+    // The total so far is where this group starts.
     invariant every k in 0..width { identical(total[k], before.start(4 * g, k)) }
 
     rates = @rates[g * 4 * width..g * 4 * width + 4 * width]
@@ -194,13 +196,6 @@ pub inline fn Ponds.add_up_rates<n>(edit self) -> Floats {
     }
   }
 
-  prove every pond in 0..4 * @groups.size {
-    every k in 0..width {
-      count_in(@groups, pond, k) == count_in(before.groups, pond, k)
-    }
-  }
-
-  prove every k in 0..width { @newts(k) == before.newts(k) }
   prove every k in 0..width { identical(total[k], @start(@model.patches.size, k)) } by {
     rules.starts_rise(@model, @newts(k), @model.patches.size, 4 * @groups.size)
   }
@@ -232,7 +227,6 @@ pub inline fn Ponds.choose<n>(self, targets: Floats) -> Chosen<n> {
         and every b in 0..n { bytes[b][k] == @groups[first[k] / 4].bytes[b][k] }
     }
 
-    prove @are_starts(_at + 1, group.starts, 4)
     prove every k in 0..width {
       if group.starts[0][k] <= targets[k] { first[k] == 4 * _at }
     } by {

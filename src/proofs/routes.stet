@@ -119,6 +119,5 @@ proof fn goes_elsewhere(model: Model, from: Int, bits: u32, end: Int) {
 
   decreases end
 
-  unfold rules.leaving_before(model, from, 1) 2
   if end > 0 { goes_elsewhere(model, from, bits, end - 1) }
 }

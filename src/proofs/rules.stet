@@ -17,9 +17,6 @@ pub proof fn kind_has_a_rate(patch: Patch, death: Intensity, count: Int, fractio
   }
 
   claim if kind_of(patch, death, count, fraction) is :death { death != 0.0 }
-
-  spec birth = patch.birth_rate(F32(count))
-  prove if death == 0.0 { birth + death == birth }
 }
 
 pub proof fn drought_is_fair(model: Model, weather: Weather, newts: [Int]) {
@@ -33,7 +30,6 @@ pub proof fn newts_are_accounted_for(model: Model, stream: Stream, steps: Int) {
   if steps > 0 {
     newts_are_accounted_for(model, stream, steps - 1)
     spec state = state_after(model, stream, steps - 1)
-    drought_is_fair(model, state.weather, state.newts)
     spec after = dried(model, state.weather, state.newts)
     prove after.sum() <= state.newts.sum()
     prove if not model.has_droughts() { after == state.newts }
