@@ -43,7 +43,8 @@ None.
   than that would panic, after weeks of working out their rates.
 - A rate or a `dries` that's too small for a float, such as 1e-400, is read as 0, and the report
   shows such a rate as 0.
-- A bad `dries` is refused even with `--toll 0`.
+- A bad `dries` is refused even with `--toll 0`. Its heading is in lower case, like the others, so a
+  column called `Dries` is ignored.
 - The report's line about droughts counts the file's rows, so it includes ponds with no newts. Its
   words are always plural, and its numbers have no commas.
 - The intervals are approximate, and with few runs they can be a little too narrow.

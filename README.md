@@ -1,8 +1,8 @@
 # newts
 
 Ranks possible new ponds by how much they improve a rare newt's chances of survival. It simulates a
-thousand futures of births, deaths and migrations for each option, and counts how often any newts
-are left.
+thousand futures of births, deaths, migrations and droughts for each option, and counts how often
+any newts are left.
 
     stet build -o tmp/newts
     tmp/newts examples/fenwick.csv
@@ -46,7 +46,8 @@ rates are invented, so use your own. `--runs` must be at least 10. `--help` list
 
 ## The reserve
 A CSV file lists the ponds, and the sites where one could be dug. `x` and `y` are in meters, not
-degrees, and `capacity` is the most newts that a pond can hold. Other columns are ignored.
+degrees, and `capacity` is the most newts that a pond can hold. An optional column, `dries`, is
+described under "Droughts". Other columns are ignored.
 
 ```csv
 kind,name,x,y,capacity,newts
@@ -84,57 +85,125 @@ than a ten-millionth may never be. That applies to:
 - Moves to a pond that's very many ranges away, and births in a huge pond that's nearly full.
 - Anything in a pond with a few newts, while another has millions.
 
-## How it runs
-Runs use Gillespie's direct method. src/plain.stet does one at a time. src/lanes.stet does 64 side by
-side in vectors, each with its own clock and random stream, and every core does that at once. Vectors
-add up the rates, choose the pond and what happens there, work out its new rate and advance the
-clocks. The few newts that move are then placed one by one, from a table of where each random number
-leads (src/routes.stet). A pond's rate is kept until its count changes (src/ponds.stet).
+## Droughts
+Without droughts every year is alike, and a large reserve never loses its newts. The column `dries`
+gives how many times in an average century a pond or a site dries out. Blank or 0 means never, and
+otherwise it must be from 0.01 to 100. In examples/heath.csv, which is invented, every pond dries:
 
-slow/studies.sh times two studies. These times are for four cores, and memory peaks at 2.7 MB.
+```csv
+kind,name,x,y,capacity,newts,dries
+pond,Sandy Flash,200,300,130,54,20
+pond,Birch Pool,900,520,120,48,5
+site,Wide Scrape,360,380,120,,20
+site,Clay Pit,620,420,30,,
+```
+
+Those are four of its rows. A small, deep pond beats a shallow one that's four times its size,
+though with `--toll 0` every option gets 100.0%.
+
+    tmp/newts examples/heath.csv
+
+```text
+Chance that any newts are left in year 100, with 95% intervals
+Yearly rates: birth 1, death 0.75, migration 0.1 (halved at 300 m)
+Droughts dry 5 of 5 ponds and 2 of 4 sites, with a toll of 90%
+1,000 runs for each option, 3,874 events in an average run, seed 1
+
+Rank  Could be  Dig                   Survival %          Gain in points  0%                     30%
+   1  1         Clay Pit     20.9 (18.4 to 23.6)  +16.0 (+13.1 to +18.9)  |              --o--     |
+   2  2         Gravel Hole    9.4 (7.7 to 11.4)     +4.5 (+2.2 to +6.8)  |      -o--              |
+   3  3-5       Far Spring      5.7 (4.4 to 7.4)     +0.8 (-1.2 to +2.8)  |   -o-                  |
+   4  3-5       Wide Scrape     5.2 (3.9 to 6.8)     +0.3 (-1.7 to +2.3)  |   -o-                  |
+   5  3-5       (nothing)       4.9 (3.7 to 6.5)                          |  -o--                  |
+
+Clearly the best: Clay Pit
+```
+
+- Droughts come at random moments, whatever the newts are doing. A pond with 20 dries at a yearly
+  rate of 0.2, whichever sites are dug.
+- The reserve shares its weather. When a pond dries, so does every pond with the same figure or a
+  larger one. Ponds with 20 and 5 dry together 5 times a century, and the first dries alone 15
+  times.
+- `--toll PERCENT` is the chance that each newt in a drying pond dies, independently of the others.
+  It's a whole number from 0 to 100. The default of 90 is invented, so use your own.
+- The pond refills at once, with the same capacity, and its survivors carry on as before.
+- Droughts have a clock of their own, so they're never among the rare events that can be lost.
+  Neither they nor the deaths that they cause count as events in the report.
+
+If nothing dries, or the toll is 0, the report is the same as without the column.
+
+## How it runs
+Runs use Gillespie's direct method. src/plain.stet does one at a time. src/lanes.stet does 64 side
+by side in vectors, each with its own clock and random stream, and every core does that at once.
+Vectors add up the rates, choose the pond and what happens there, work out its new rate and advance
+the clocks. The few newts that move are then placed one by one, from a table of where each random
+number leads (src/routes.stet). A pond's rate is kept until its count changes (src/ponds.stet).
+
+Each run also knows when its next drought is due, and skips most of those that would find only empty
+ponds (src/weather.stet). A lane takes a drought in place of a step's event. A pond's survivors are
+drawn as one number, and not a newt at a time (src/toll.stet).
+
+slow/studies.sh times these two studies, and one with droughts. The times are for four cores, and
+memory peaks at 2.9 MB.
 
 | Study | Events | AVX-512 | AVX2 |
 |-|-|-|-|
 | examples/fenwick.csv, `--dig 2 --runs 10000` | 4.0 billion | 3.2 s | 6.6 s |
 | examples/scattered.csv (40 ponds, 30 sites), `--runs 2000` | 670 million | 0.9 s | 2.0 s |
 
+With droughts, a study takes about 1.2 to 1.4 times as long as one with as many events. A pond's
+drying costs about as much as three events, so it's more where small ponds dry very often: 2.4
+times, if all of Fenwick's dry every year.
+
 ## What's proved, and what's tested
-src/rules.stet says what a run does at each event, and both versions are proved to follow it. The
-lemmas are in src/proofs/.
+src/rules.stet says what a run does at each event and drought, and both versions are proved to
+follow it. The lemmas are in src/proofs/.
 
 **Proved,** for any reserve, settings and seed, of the vector code that makes the reports:
-- Each run ends exactly as the plain one does, with the same newts in each pond, the same number of
-  events and the same clock, whichever runs are beside it.
+- Each run ends exactly as the plain one does, with the same newts in each pond, the same numbers of
+  events and droughts and the same clock, whichever runs are beside it.
 - Every run that it's asked for is passed on to be counted, and just once.
 - A moving newt never heads for its own pond, unless there's no other.
-- No stage of an event panics, as it would by looking in a pond that isn't there.
+- No stage of an event panics, as it would by looking in a pond that isn't there. Nor does a
+  drought, unless it's a run's 2^63rd.
 
 **Proved,** of both versions:
 - No pond ever holds a negative number of newts, or more than its capacity.
 - A newt that sets out makes a move, and never a birth or a death. A move never changes the total.
 - A moving newt heads for a pond that exists.
-- With a death rate of 0, a run ends with no fewer newts than it began with. With a birth rate of 0,
-  it ends with no more.
+- With a death rate of 0 and no droughts, a run ends with no fewer newts than it began with. With a
+  birth rate of 0, it ends with no more.
+- A drought adds no newt to any pond, so it moves none, and it takes none from a pond that never
+  dries. If it takes a newt from one pond, the toll is taken in every pond that dries as often or
+  more, and a toll of 100 leaves none there.
+- Droughts are always drawn for at least the largest figure among the ponds that have newts. That
+  they then come at the right rate is only tested.
+- If nothing dries, or the toll is 0, a run has no droughts.
 
 **Where the proofs stop:**
-- They start from a model of the reserve, which is proved to have its ponds' capacities and newts.
-  They don't show that it has the right distances, rates or number of years. They end where
-  `lanes.each_run` passes on an outcome, so they don't cover the figures in the report.
+- They start from a model of the reserve, which is proved to have its ponds' capacities, newts and
+  `dries`, and the toll. They don't show that it has the right distances, rates or number of years.
+  They end where `lanes.each_run` passes on an outcome, so they don't cover the figures in the
+  report.
 - They don't show that a run ever finishes, and say nothing about one that doesn't.
-- The rules use the program's own random numbers, and its formulas for the rates of birth and
-  migration. A mistake in those could leave the proofs true.
+- The rules use the program's own random numbers, its formulas for the rates of birth and migration,
+  and its draws of a drought's time, severity and survivors. A mistake in those could leave the
+  proofs true.
 - The prover can't follow a logarithm, so the build works out all 2^23 that a run can take, and the
   proofs use their range. That takes a few seconds, and stet says that `survey` is slow to work out.
 - They're about the source, and not the instructions that it's compiled to.
 
 **Only tested:**
 - The processor's own instructions give the plain version's runs. That's tried in the built program,
-  on every run of the example, and on large ponds and hundreds of ponds. `--check` makes that
-  comparison for your own reserve and processor, and is tested to stop at a run that's off by one
-  newt, one event or the last bit of its clock.
+  on every run of Fenwick and the heath, and on large ponds and hundreds of ponds. `--check` makes
+  that comparison for your own reserve and processor, and is tested to stop at a run that's off by
+  one newt, one event or the last bit of its clock.
 - Runs follow the rates above. They're compared with the exact probabilities for small reserves,
   which are worked out separately. Rates of migration are compared with the formula, for ponds
   anywhere on the map. Very rare events can be lost, as "The model" says.
+- Droughts come as often as `dries` says, among millions of newts as among ten, and kill each newt
+  with the toll's chance. Runs with droughts are compared with exact probabilities too.
+- If nothing dries, or the toll is 0, the reports on record from before droughts are unchanged.
 - Each option is simulated with its own ponds, its runs are split into batches with none left out,
   and its survivors are added up correctly.
 - The intervals match published figures, every estimate is printed with one, and close options get

@@ -278,7 +278,7 @@ inline fn Lanes.step<n, d>(edit self, model: Model) -> u64 {
     }
   }
 
-  // A drought does just what README.md says that it may.
+  // A drought does no more than it may, and spares no pond that it shouldn't.
   claim every k in 0..width {
     before = (old self).state(k)
     if result == 0 and has_bit(@running, k) and before.has_drought_next(model) {
