@@ -1,7 +1,11 @@
 # Notes
 
 ## Open questions about the spec
-None.
+- What should `--stock N` do when N newts won't fit in a site, or the pond that gives them has fewer
+  than an option needs (2N for a pair)? Carrying them anyway would break rule 1. For now the study
+  is refused as a bad setting, even if only one option is affected. Carrying as many as possible
+  would also keep the rule, but the report's "Each new pond is stocked with N newts" would be false,
+  and a pair would need a rule for sharing.
 
 ## Rules that must always hold
 1. No pond ever holds a negative number of newts, or more than it has room for, with or without
@@ -22,6 +26,11 @@ None.
     are, and whichever sites are dug. No drought is ever lost as a rare event.
 11. If nothing dries, or the toll is 0, the report is the one for the same reserve with no `dries`
     column, byte for byte, and comes as quickly.
+12. Stocking never changes the total number of newts. Every site that's dug starts with just the
+    number that the report gives, all from the pond that it names.
+13. Stocking never changes the survival shown for digging nothing.
+14. With `--stock 0`, or without the setting, the report is the one from before stocking, byte for
+    byte, and comes as quickly.
 
 ## Other rules that a user would notice
 - Survival is at least one newt alive at the end. Newts have no sex or age, so one newt can restock
@@ -47,6 +56,10 @@ None.
   column called `Dries` is ignored.
 - The report's line about droughts counts the file's rows, so it includes ponds with no newts. Its
   words are always plural, and its numbers have no commas.
+- Stocking may take a pond's last newt, and may fill a site. Both sites of a pair are stocked from
+  the same pond, even if the first leaves it with fewer newts than another.
+- A `--stock` that's too large is refused for the first option that can't have it: single sites in
+  the file's order, then pairs. An invalid reserve is reported before that.
 - The intervals are approximate, and with few runs they can be a little too narrow.
 - A newt that's turned back by a full pond still counts as an event.
 - Digging nothing is ranked like any other option. Options that tie share a rank, and are listed
