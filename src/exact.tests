@@ -114,6 +114,7 @@ pub fn known_chances() -> List<(List<Pond>, Species, F64)> {
   lively = Species { birth: 1.0, death: 0.25, migration: 0.1, range: 300.0 }
   home = Pond { name: "", x: 0.0, y: 0.0, capacity: 10, newts: 6, dries: 20.0 }
   site = Pond { ..home, x: 100.0, capacity: 8, newts: 0 }
+  far = Pond { ..site, x: 2000.0, dries: 0.0 }
   [
     (
       [Pond { ..home, newts: 1 }, Pond { ..site, newts: 1, dries: 5.0 }],
@@ -124,6 +125,8 @@ pub fn known_chances() -> List<(List<Pond>, Species, F64)> {
     ([home], lively, 0.2815),
     ([home, site], lively, 0.3239),
     ([home, Pond { ..site, dries: 0.0 }], lively, 0.7217),
+    ([home, far], lively, 0.2821),
+    ([Pond { ..home, newts: 4 }, Pond { ..far, newts: 2 }], lively, 0.9111),
   ]
 }
 

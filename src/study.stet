@@ -5,7 +5,8 @@ import ./estimate { Runs, Tally }
 import ./lanes
 import ./model { Model, Outcome, Species, Years }
 import ./plain
-import ./reserve { Pond, Reserve }
+import ./reserve { Newts, Pond, Reserve }
+import ./stocking
 
 // A batch is one core's job. Lanes sit idle while its last runs end, which favors large batches,
 // but a study needs enough of them to keep every core busy.
@@ -23,6 +24,7 @@ pub data Settings {
   runs: Runs,
   seed: u64,
   budget: Budget = 1,
+  stock: Newts = 0,          // carried into each new pond
   is_checked: Bool = false,  // whether each run is repeated by the plain version
 }
 
@@ -44,7 +46,7 @@ default Reference = PlainVersion {}
 
 data Totals { survived: Int = 0, events: Int = 0 }
 
-// The first finding is for digging nothing.
+// The first finding is for digging nothing. No option may have an obstacle to stocking it.
 pub fn run(reserve: Reserve, settings: Settings) -> List<Finding> {
   options = list_options(reserve.sites, settings.budget)
   size = batch_size(settings.runs, options.size)
@@ -81,7 +83,8 @@ fn try_option(
   seed: u64,
   size: Runs,
 ) -> Finding {
-  model = Model(ponds + dug, settings.species, settings.years)
+  stocked = stocking.starting_ponds(ponds, dug, settings.stock)
+  model = Model(stocked, settings.species, settings.years)
   totals = parallel.fold(
     settings.runs.ceil_div(size),
     max_jobs_per_option,

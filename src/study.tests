@@ -67,3 +67,41 @@ test "with droughts, an interval holds each chance that's known" {
   estimate = finding.tally.survival(Confidence.for_all(5))
   expect estimate.low < chance < estimate.high
 }
+
+test "stocking a deep site that's far away gives the chance that's known" {
+  (stock, chance) = each((0, 0.2821), (2, 0.9111))
+  reserve = Reserve {
+    ponds: [Pond { ..pond(0.0, 0.0, 10, 6), dries: 20.0 }],
+    sites: [pond(2000.0, 0.0, 8, 0)],
+  }
+
+  species = Species { birth: 1.0, death: 0.25, migration: 0.1, range: 300.0 }
+  findings = run(reserve, Settings { species, years: 10.0, runs: 5000, seed: 3, stock })
+  for at, known in [0.2815, chance] {
+    estimate = findings[at].tally.survival(Confidence.for_all(3))
+    expect estimate.low < known < estimate.high
+  }
+}
+
+test "each option is stocked afresh, and its interval holds its exact chance" {
+  reserve = Reserve { ponds: [home], sites: [near, far] }
+  findings = run(reserve, Settings { ..settings(5000), budget: 2, stock: 1 })
+  (stocked_near, stocked_far) = (Pond { ..near, newts: 1 }, Pond { ..far, newts: 1 })
+  ponds: List<List<Pond>> = [
+    [home],
+    [Pond { ..home, newts: 2 }, stocked_near],
+    [Pond { ..home, newts: 2 }, stocked_far],
+    [Pond { ..home, newts: 1 }, stocked_near, stocked_far],
+  ]
+
+  for at, start in ponds {
+    estimate = findings[at].tally.survival(Confidence.for_all(ponds.size))
+    expect estimate.low < exact.survival(start, newt, 4.0) < estimate.high
+  }
+}
+
+test "stocking never changes the finding for digging nothing" {
+  reserve = Reserve { ponds: samples.shallow_trio(), sites: [near, far] }
+  expect run(reserve, Settings { ..settings(200), stock: each(1..=3) })[0]
+    == run(reserve, settings(200))[0]
+}
