@@ -7,7 +7,8 @@ import system
 import ./estimate { max_runs }
 import ./model { Distance, Rate, Species, Years, default_toll }
 import ./report
-import ./reserve
+import ./reserve { Newts, Reserve }
+import ./stocking
 import ./study { Budget, Settings }
 import ./toll { Toll }
 
@@ -37,6 +38,7 @@ RateSetting is FromText {
 data Options {
   file: cli.File,
   dig: Budget = 1,           // how many ponds there's money for
+  stock: Newts = 0,          // newts carried into each new pond, from the pond with the most
   runs: RunsSetting = 1000,  // simulated futures for each option
   years: Years = 100.0,      // how long the newts have to last
   seed: u64 = 1,             // another seed gives other futures
@@ -75,8 +77,25 @@ fn Options.settings(self) -> Settings {
     runs: @runs,
     seed: @seed,
     budget: @dig,
+    stock: @stock,
     is_checked: @check,
   }
+}
+
+// Says what's wrong with the first option that can't be stocked.
+fn stock_complaint(ground: Reserve, settings: Settings) -> Text? {
+  donor = ground.ponds[stocking.find_donor(ground.ponds)]
+  for dug in study.list_options(ground.sites, settings.budget) {
+    obstacle = stocking.obstacle(donor, dug, settings.stock) else continue
+    return match obstacle {
+      :too_few_newts => "would take {(settings.stock * dug.size).with_noun("newt")} "
+        + "from \"{donor.name}\", which has only {donor.newts.with_commas()}"
+      :too_small(site) =>
+        "won't fit in \"{site.name}\", which has room for only {site.capacity.with_commas()}"
+    }
+  }
+
+  none
 }
 
 fn main() -> u8 {
@@ -90,6 +109,10 @@ fn main() -> u8 {
   if report.repeated_label(study.list_options(ground.sites, settings.budget)) is some(label) {
     message = "two options would both be shown as \"{label}\", so rename a site"
     return io.report(1, "newts: {system.unquoted_line(message)}")
+  }
+
+  if stock_complaint(ground, settings) is some(complaint) {
+    return io.report(2, "newts: --stock {settings.stock} {system.unquoted_line(complaint)}")
   }
 
   io.write_stdout(report.write(ground, study.run(ground, settings), settings)) catch e {

@@ -3,7 +3,8 @@ import parallel
 import unicode
 import ./estimate { Estimate, Runs }
 import ./ranking { Ranks, Standing }
-import ./reserve { Pond, Reserve }
+import ./reserve { Newts, Pond, Reserve }
+import ./stocking
 import ./study { Finding, Settings }
 import ./toll { Toll }
 
@@ -25,6 +26,7 @@ fn heading(reserve: Reserve, findings: [Finding], settings: Settings) -> Text {
     + "Yearly rates: birth {species.birth}, death {species.death}, "
     + "migration {species.migration} (halved at {species.range} m)\n"
     + drought_line(reserve, species.toll)
+    + stock_line(reserve.ponds, settings.stock)
     + "{settings.runs.with_noun("run", "runs")} for each option, "
     + "{events.with_noun("event", "events")} in an average run, seed {settings.seed}\n"
 }
@@ -37,6 +39,13 @@ fn drought_line(reserve: Reserve, toll: Toll) -> Text {
 
   "Droughts dry {ponds} of {reserve.ponds.size} ponds and {sites} of {reserve.sites.size} sites, "
     + "with a toll of {toll}%\n"
+}
+
+fn stock_line(ponds: [Pond], stock: Newts) -> Text {
+  if stock == 0 { return "" }
+
+  donor = ponds[stocking.find_donor(ponds)]
+  "Each new pond is stocked with {stock.with_noun("newt")} from {label([donor.name])}\n"
 }
 
 fn table_of(standings: [Standing], runs: Runs) -> Text {
