@@ -132,6 +132,42 @@ Clearly the best: Clay Pit
 
 If nothing dries, or the toll is 0, the report is the same as without the column.
 
+## Stocking
+A new pond stays empty until a newt walks there, so a deep site far from the others looks useless.
+`--stock N` carries N newts into each new pond. It's a whole number from 0 to 16,777,216, and 0 by
+default. In examples/spring.csv, the only pond dries, and the site never does but is 2 km away. Its
+exact chance is 28.21% if it's left empty, against 28.15% for digging nothing, and 91.11% with two
+newts.
+
+    tmp/newts examples/spring.csv --death 0.25 --years 10 --stock 2
+
+```text
+Chance that any newts are left in year 10, with 95% intervals
+Yearly rates: birth 1, death 0.25, migration 0.1 (halved at 300 m)
+Droughts dry 1 of 1 ponds and 0 of 1 sites, with a toll of 90%
+Each new pond is stocked with 2 newts from Mill Pond
+1,000 runs for each option, 31 events in an average run, seed 1
+
+Rank  Could be  Dig                  Survival %          Gain in points  20%                   100%
+   1  1         Far Spring  90.4 (88.4 to 92.1)  +61.5 (+57.9 to +64.7)  |                    -o  |
+   2  2         (nothing)   28.9 (26.1 to 31.8)                          | -o-                    |
+
+Clearly the best: Far Spring
+```
+
+- Before each run starts, N newts are carried into each site that the option digs, however far away
+  it is. With a pair, each site gets N.
+- They all come from the existing pond with the most newts in the file, or the first of those that
+  tie. That pond starts with as many fewer, so stocking a poor site can do harm.
+- Digging nothing carries none, so its survival is the same with any stock.
+- Carrying takes no time and isn't an event. Afterward, these newts are like any others.
+
+The whole study is refused, as a bad setting, if any site has room for fewer than N newts, or if the
+pond that gives them has fewer than an option needs, which is twice N for a pair. The message names
+the site or the pond.
+
+With `--stock 0`, the report is the same as without the setting.
+
 ## How it runs
 Runs use Gillespie's direct method. src/plain.stet does one at a time. src/lanes.stet does 64 side
 by side in vectors, each with its own clock and random stream, and every core does that at once.
@@ -180,6 +216,13 @@ follow it. The lemmas are in src/proofs/.
   they then come at the right rate is only tested.
 - If nothing dries, or the toll is 0, a run has no droughts.
 
+**Proved,** of the ponds that src/stocking.stet sets up for an option:
+- Each new pond has just the stock. Those newts all come from the first of the ponds that have the
+  most, and nothing else about any pond changes.
+- Stocking never changes the total, and digging nothing leaves the ponds as they were.
+- An option is found impossible to stock just when a pond would go below empty or above full. That
+  the command then refuses the study, and otherwise gives these ponds to the runs, is only tested.
+
 **Where the proofs stop:**
 - They start from a model of the reserve, which is proved to have its ponds' capacities, newts and
   `dries`, and the toll. They don't show that it has the right distances, rates or number of years.
@@ -204,6 +247,10 @@ follow it. The lemmas are in src/proofs/.
 - Droughts come as often as `dries` says, among millions of newts as among ten, and kill each newt
   with the toll's chance. Runs with droughts are compared with exact probabilities too.
 - If nothing dries, or the toll is 0, the reports on record from before droughts are unchanged.
+- Stocked options are compared with exact probabilities, the report names the pond that gives the
+  newts, and the largest stocks are carried to the last newt.
+- Stocking leaves the survival for digging nothing as it was. With no stock, the reports on record
+  from before stocking are unchanged.
 - Each option is simulated with its own ponds, its runs are split into batches with none left out,
   and its survivors are added up correctly.
 - The intervals match published figures, every estimate is printed with one, and close options get
@@ -216,4 +263,4 @@ follow it. The lemmas are in src/proofs/.
   exact arithmetic, for reserves anywhere on the map.
 
 **Checked at run time:** that every capacity fits in the bytes that the vector code gives a count,
-and that an option has at most 2^26 ponds.
+that an option has at most 2^26 ponds, and that it can be stocked.

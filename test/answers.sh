@@ -22,3 +22,4 @@ expect_report 4215186327 scattered --runs 70 --years 20
 expect_report 2151580820 scattered --runs 70 --years 0.5 --migration 2 --range 3000
 expect_report 3388962852 heath
 expect_report 143235223 heath --runs 70 --dig 2 --years 30 --toll 40
+expect_report 683072816 spring --death 0.25 --years 10 --stock 2
