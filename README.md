@@ -192,10 +192,23 @@ drying costs about as much as three events, so it's more where small ponds dry v
 times, if all of Fenwick's dry every year.
 
 ## What's proved, and what's tested
-src/rules.stet says what a run does at each event and drought, and both versions are proved to
-follow it. The lemmas are in src/proofs/.
+The simulation has two versions: a plain one, and the vector one that makes the reports.
+src/rules.stet says what a run does at each event and drought, and both are proved to follow it, for
+any reserve, settings and seed. The lemmas are in src/proofs/.
 
-**Proved,** for any reserve, settings and seed, of the vector code that makes the reports:
+**Proved,** of both versions:
+- No pond ever holds a negative number of newts, or more than its capacity.
+- Migration never changes the total number of newts, and a moving newt heads for a pond that exists.
+- With a death rate of 0 and no droughts, a run ends with no fewer newts than it began with. With a
+  birth rate of 0, it ends with no more.
+- A drought adds no newt to any pond, so it moves none, and it takes none from a pond that never
+  dries. If it kills a newt in one pond, it also dries every pond that dries as often or more, and a
+  toll of 100 leaves none in those.
+- A run may skip droughts that would dry only empty ponds. In deciding which, it never overlooks a
+  pond that has newts. That the other droughts do come is only tested.
+- If nothing dries, or the toll is 0, a run has no droughts.
+
+**Proved,** of the vector version:
 - Each run ends exactly as the plain one does, with the same newts in each pond, the same numbers of
   events and droughts and the same clock, whichever runs are beside it.
 - Every run that it's asked for is passed on to be counted, and just once.
@@ -203,35 +216,22 @@ follow it. The lemmas are in src/proofs/.
 - No stage of an event panics, as it would by looking in a pond that isn't there. Nor does a
   drought, unless it's a run's 2^63rd.
 
-**Proved,** of both versions:
-- No pond ever holds a negative number of newts, or more than its capacity.
-- A newt that sets out makes a move, and never a birth or a death. A move never changes the total.
-- A moving newt heads for a pond that exists.
-- With a death rate of 0 and no droughts, a run ends with no fewer newts than it began with. With a
-  birth rate of 0, it ends with no more.
-- A drought adds no newt to any pond, so it moves none, and it takes none from a pond that never
-  dries. If it takes a newt from one pond, the toll is taken in every pond that dries as often or
-  more, and a toll of 100 leaves none there.
-- Droughts are always drawn for at least the largest figure among the ponds that have newts. That
-  they then come at the right rate is only tested.
-- If nothing dries, or the toll is 0, a run has no droughts.
-
-**Proved,** of the ponds that src/stocking.stet sets up for an option:
-- Each new pond has just the stock. Those newts all come from the first of the ponds that have the
-  most, and nothing else about any pond changes.
+**Proved,** of stocking an option's ponds (src/stocking.stet):
+- Each new pond starts with just the number of newts asked for. They all come from the pond with the
+  most, or the first of those that tie, and nothing else about any pond changes.
 - Stocking never changes the total, and digging nothing leaves the ponds as they were.
 - An option is found impossible to stock just when a pond would go below empty or above full. That
   the command then refuses the study, and otherwise gives these ponds to the runs, is only tested.
 
 **Where the proofs stop:**
-- They start from a model of the reserve, which is proved to have its ponds' capacities, newts and
-  `dries`, and the toll. They don't show that it has the right distances, rates or number of years.
-  They end where `lanes.each_run` passes on an outcome, so they don't cover the figures in the
-  report.
+- They start after the file and the settings have been read, and end when a run's outcome is passed
+  on to be counted. So they don't cover the figures in the report.
+- A run is proved to use the capacities, newts, `dries` and toll that it's given, but not the right
+  distances, rates or number of years.
+- They don't show that anything happens as often as it should. The rules share the program's random
+  numbers, its formulas for birth and migration, and its draws of when a drought comes, how severe
+  it is and how many newts survive it. A mistake in those could leave the proofs true.
 - They don't show that a run ever finishes, and say nothing about one that doesn't.
-- The rules use the program's own random numbers, its formulas for the rates of birth and migration,
-  and its draws of a drought's time, severity and survivors. A mistake in those could leave the
-  proofs true.
 - The prover can't follow a logarithm, so the build works out all 2^23 that a run can take, and the
   proofs use their range. That takes a few seconds, and stet says that `survey` is slow to work out.
 - They're about the source, and not the instructions that it's compiled to.
