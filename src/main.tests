@@ -159,10 +159,15 @@ test "mirror-image sites look alike, though the first pond is far away" with sce
   })
 }
 
+// Runs the tool on a reserve that has this header and these rows.
+fn run_on_lines(lines: [Str], settings: Str = "") -> CommandResult {
+  scenarios.write_file("reserve.csv", "{lines.join("\n")}\n")
+  run_command("reserve.csv {settings}".trim())
+}
+
 // Runs the tool on a reserve that has these rows.
 fn run_on(rows: [Str], settings: Str = "") -> CommandResult {
-  scenarios.write_file("reserve.csv", "kind,name,x,y,capacity,newts\n{rows.join("\n")}\n")
-  run_command("reserve.csv {settings}".trim())
+  run_on_lines(["kind,name,x,y,capacity,newts", rows.join("\n")], settings)
 }
 
 const wrong_units = "the reserve is less than 10 meters across: "
@@ -441,8 +446,7 @@ test "a winner whose name ends in a direction mark is named as in its row" with 
 
 // Runs the tool on a reserve whose rows end with how often they dry.
 fn run_with_droughts(rows: [Str], settings: Str = "") -> CommandResult {
-  scenarios.write_file("reserve.csv", "kind,name,x,y,capacity,newts,dries\n{rows.join("\n")}\n")
-  run_command("reserve.csv {settings}".trim())
+  run_on_lines(["kind,name,x,y,capacity,newts,dries", rows.join("\n")], settings)
 }
 
 test "with nothing that dries, the report is as it was before droughts" with scenarios {
@@ -824,5 +828,59 @@ test "the help gives the stock" with scenarios {
   with_tool(() => {
     help = run_command("--help").stdout.lines()
     expect help.any(line => line.contains("--stock N") and line.contains("(0 by default)"))
+  })
+}
+
+test "a heading that's nearly dries is refused, whatever the toll" with scenarios {
+  (typed, shown) = each(
+    ("Dries", "Dries"),
+    ("dries (per century)", "dries (per century)"),
+    ("times_it_DRIES (per century)", "times_it_DRIES (per century)"),
+    ("dries_per_century", "dries_per_century"),
+    ("dries\u{a0}", "dries\u{a0}"),
+    ("\"dries\n\"", `dries\n`),
+  )
+
+  with_tool(() => {
+    lines: [Str] = [
+      "kind,name,x,y,capacity,newts,{typed}",
+      "pond,Mill,0,0,12,6,20",
+      "site,Ash,60,200,30,,5",
+    ]
+
+    message = "the heading \"{shown}\" must be just dries, "
+      + "with no capitals, other words or unseen characters"
+    expect run_on_lines(lines) == refusal(1, message)
+    expect run_on_lines(lines, "--toll 0") == refusal(1, message)
+  })
+}
+
+test "beside a dries column, another heading may have the word" with scenarios {
+  with_tool(() => {
+    result = run_on_lines(
+      [
+        "kind,name,x,y,capacity,newts,Dries (source), dries ",
+        "pond,Mill,0,0,12,6,survey,20",
+        "site,Ash,60,200,30,,guess,5",
+      ],
+      "--years 20",
+    )
+
+    expect result == CommandResult {
+      exit_code: 0,
+      stdout: """
+        Chance that any newts are left in year 20, with 95% intervals
+        Yearly rates: birth 1, death 0.75, migration 0.1 (halved at 300 m)
+        Droughts dry 1 of 1 ponds and 1 of 1 sites, with a toll of 90%
+        1,000 runs for each option, 33 events in an average run, seed 1
+
+        Rank  Could be  Dig              Survival %       Gain in points  0%                     10%
+           1  1         Ash        5.1 (3.9 to 6.7)  +4.6 (+3.2 to +6.2)  |         ---o---        |
+           2  2         (nothing)  0.5 (0.2 to 1.2)                       |-o-                     |
+
+        Clearly the best: Ash
+
+        """,
+    }
   })
 }
