@@ -99,6 +99,77 @@ test "dries can't come twice" {
   expect parse(text) fails InvalidReserve { message: "two columns are called dries" }
 }
 
+// What a heading can be made of. The first three spell the word.
+table Piece   | text: Str  | is_letters: Bool {
+  lower       | "dries"    | true
+  capitalized | "Dries"    | true
+  mixed       | "dRIES"    | true
+  sun         | "sun"      | true
+  accented    | "É"        | true
+  chinese     | "池"       | true
+  digit       | "1"        | false
+  underscore  | "_"        | false
+  bracket     | "("        | false
+  space       | " "        | false
+  tab         | "\t"       | false
+  line_break  | "\n"       | false
+  form_feed   | "\u{c}"    | false
+  no_break    | "\u{a0}"   | false
+  zero_width  | "\u{200b}" | false
+  mark        | "\u{200f}" | false
+}
+
+type Heading = List<Piece> where it.size <= 5
+
+fn spell(heading: [Piece]) -> Text { heading.map(piece => piece.text).join("") }
+
+fn has_the_word(heading: [Piece]) -> Bool {
+  heading
+    .split_where(piece => not piece.is_letters)
+    .any(run => { run is [:lower] | [:capitalized] | [:mixed] })
+}
+
+// Checks what becomes of droughts that are given in columns with these headings.
+fn expect_no_drought_lost(headings: [Heading]) {
+  names = headings.map(heading => ",\"{spell(heading)}\"").join("")
+  cells = ",20".repeat(headings.size)
+  text = "{header.trim()}{names}\npond,Mill,0,0,10,4{cells}\nsite,Ash,0,0,5,{cells}\n"
+  found = "dries {parse(text).ponds[0].dries}" catch e { e.message }
+
+  if headings.any(heading => is_word_amid(heading, [:space, :tab])) {
+    alike =
+      headings.count(heading => is_word_amid(heading, [:space, :tab, :line_break, :form_feed]))
+    expect found == if alike == 1 { "dries 20" } else { "two columns are called dries" }
+  } else if headings.first_where(has_the_word) is some(heading) {
+    expect found.contains("\"{spell(heading)}\" must be just dries")
+  } else {
+    expect found == "dries 0"
+  }
+}
+
+fn is_word_amid(heading: [Piece], padding: [Piece]) -> Bool {
+  heading.filter(piece => not padding.has(piece)) == [:lower]
+}
+
+type Headings = List<Heading> where it.size <= 3
+
+test "if a heading has the word dries, droughts are read or the reserve is refused" (
+  headings: Headings,
+) {
+  expect_no_drought_lost(headings)
+}
+
+test "so it is with anything on either side of the word" {
+  for before in Piece.all {
+    for after in Piece.all {
+      expect_no_drought_lost([[before, after]])
+      expect_no_drought_lost([[before, :lower, after]])
+      expect_no_drought_lost([[:sun, :lower, before, :mixed, after]])
+      expect_no_drought_lost([[before, :lower], [:lower, after]])
+    }
+  }
+}
+
 test "another column can hold a pond's whole outline" {
   outline = "1 2,".repeat(300_000)
   text = "{header.trim()},shape\npond,Mill,0,0,10,4,\"{outline}\"\nsite,Ash,0,0,5,,\n"
