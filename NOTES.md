@@ -31,6 +31,7 @@
 13. Stocking never changes the survival shown for digging nothing.
 14. With `--stock 0`, or without the setting, the report is the one from before stocking, byte for
     byte, and comes as quickly.
+15. A reserve with the word `dries` in a heading is never simulated without a `dries` column.
 
 ## Other rules that a user would notice
 - Survival is at least one newt alive at the end. Newts have no sex or age, so one newt can restock
@@ -52,8 +53,7 @@
   than that would panic, after weeks of working out their rates.
 - A rate or a `dries` that's too small for a float, such as 1e-400, is read as 0, and the report
   shows such a rate as 0.
-- A bad `dries` is refused even with `--toll 0`. Its heading is in lower case, like the others, so a
-  column called `Dries` is ignored.
+- A bad `dries`, or a heading that's nearly `dries`, is refused even with `--toll 0`.
 - The report's line about droughts counts the file's rows, so it includes ponds with no newts. Its
   words are always plural, and its numbers have no commas.
 - Stocking may take a pond's last newt, and may fill a site. Both sites of a pair are stocked from

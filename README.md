@@ -55,6 +55,13 @@ pond,Mill Pond,200,300,44,18
 site,Long Meadow,360,380,32,
 ```
 
+If no column is headed `dries`, in lower case and with at most spaces or tabs around it, a reserve is
+refused for having that word in any other heading, in capitals or not. That catches `Dries`,
+`dries_per_century`, and `dries` followed by a no-break space or a line break. The word doesn't count
+with a letter beside it, so `sundries` is ignored. But so are `DriesPerCentury`, a misspelling and
+another word such as `droughts`, so look for the report's line about droughts. Beside a real `dries`
+column, a heading such as `Dries (source)` is ignored too.
+
 A reserve is refused if its ponds and sites together span less than 10 meters in both `x` and `y`,
 since that suggests degrees or kilometers. It's allowed if every row has the very same position.
 Wrong units with a wider span aren't noticed, such as feet, or kilometers for a reserve that's 10 km
@@ -261,6 +268,7 @@ any reserve, settings and seed. The lemmas are in src/proofs/.
 - A seed gives the same report on one core as on several, and the same as the reports on record.
 - Files and settings are read correctly, and bad ones are refused. The least span is compared with
   exact arithmetic, for reserves anywhere on the map.
+- A reserve with the word `dries` in a heading has a `dries` column that's read, or is refused.
 
 **Checked at run time:** that every capacity fits in the bytes that the vector code gives a count,
 that an option has at most 2^26 ponds, and that it can be stocked.

@@ -838,7 +838,7 @@ test "a heading that's nearly dries is refused, whatever the toll" with scenario
     ("times_it_DRIES (per century)", "times_it_DRIES (per century)"),
     ("dries_per_century", "dries_per_century"),
     ("dries\u{a0}", "dries\u{a0}"),
-    ("\"dries\n\"", `dries\n`),
+    ("\"dries\n\"", `dries\x0a`),
   )
 
   with_tool(() => {

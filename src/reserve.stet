@@ -1,5 +1,6 @@
 // Reads a reserve from CSV: the ponds that it has, and the sites where one could be dug.
 import csv
+import unicode
 
 // Rates are worked out in F32, which holds every whole number up to this one.
 pub const max_capacity = 16_777_216
@@ -115,15 +116,19 @@ fn read_rows(text: Str) -> Reserve {
 // Passes on each row that isn't blank, with the line where it starts.
 fn for_each_row<E>(text: Str, handle: fn(Row, Int) fails E) {
   strict = csv.repair(text, ',', csv.Leniency { trim_around_quotes: true })
+  lines = erase_blank_rows(strict)
 
   // Columns that aren't read may share a name, and their cells may be of any size.
-  var reader = csv.named_line_reader_with(csv.Options {
+  options = csv.Options {
     header_rules: csv.HeaderRules { duplicate_names: :first },
     max_row_bytes: strict.size + 1,
-  })
+  }
 
+  refuse_misnamed_dries(read_headings(lines, options))
+
+  var reader = csv.named_line_reader_with(options)
   cells = csv.RecordOptions { trim_cells: true, allow_missing: ["dries"] }
-  for line in erase_blank_rows(strict) {
+  for line in lines {
     match reader.add_line(line) {
       :need_input => {}
       :invalid(kind) => fail csv.ParseError { line: reader.error_line(), kind }
@@ -135,6 +140,38 @@ fn for_each_row<E>(text: Str, handle: fn(Row, Int) fails E) {
   }
 
   if reader.end() is :invalid(kind) { fail csv.ParseError { line: reader.error_line(), kind } }
+}
+
+// Returns no headings if the header is missing or isn't valid CSV.
+fn read_headings(lines: [Str], options: csv.Options) -> List<Text> {
+  var reader = csv.named_line_reader_with(options)
+  for line in lines {
+    if reader.add_line(line) is :invalid(_) or not reader.names.is_empty() { break }
+  }
+
+  reader.names
+}
+
+// This has to agree with the reader, which trims nothing else from a heading.
+const padding = ascii_set(" \t")
+
+fn find_column(headings: [Text], name: Str) -> Int? {
+  headings.find_where(heading => heading.trim_chars(padding) == name)
+}
+
+// This column may be missing, so a slip in its heading would give a study with no droughts.
+fn refuse_misnamed_dries(headings: [Text]) {
+  if find_column(headings, "dries") is not none { return }
+
+  for heading in headings {
+    words = unicode.split_where(heading, c => not unicode.is_letter(c))
+    if words.any(word => word.equals_no_case_ascii("dries")) {
+      fail InvalidReserve {
+        message: "the heading \"{heading}\" must be just dries, "
+          + "with no capitals, other words or unseen characters",
+      }
+    }
+  }
 }
 
 fn refuse_repeats(headings: [Text]) {
