@@ -884,3 +884,61 @@ test "beside a dries column, another heading may have the word" with scenarios {
     }
   })
 }
+
+fn hidden_row_refusal(line: Int) -> CommandResult {
+  refusal(1, "line {line} looks like a row, but a quotation mark above it makes it part of a cell")
+}
+
+test "ditto marks that would lose a row are refused" with scenarios {
+  with_tool(() => {
+    soil_last = run_on_lines([
+      "kind,name,x,y,capacity,newts,dries,soil",
+      "pond,Sandy Flash,200,300,130,54,20,sand",
+      `site,Wide Scrape,360,380,120,,20,"`,
+      `site,Clay Pit,620,420,30,,,"`,
+      "site,Gravel Hole,700,250,60,,5,gravel",
+    ])
+
+    soil_before_kind = run_on_lines([
+      "name,soil,kind,x,y,capacity,newts",
+      "Mill,sand,pond,0,0,12,6",
+      `Ash,",site,6000,200,3,`,
+      `Elm,",site,60,20,300,`,
+    ])
+
+    expect soil_last == hidden_row_refusal(4) and soil_before_kind == hidden_row_refusal(4)
+  })
+}
+
+test "a note of several lines is allowed, and so are ditto marks in quotes" with scenarios {
+  with_tool(() => {
+    result = run_on_lines(
+      [
+        "kind,name,x,y,capacity,newts,sundries",
+        `pond,Mill,0,0,12,6,"Once a mill`,
+        "pond, now silted",
+        `frog, toad, leech, snail, rush, sedge, reed, iris"`,
+        `site,Ash,60,200,30,,""""`,
+        `site,Far,2000,0,30,,""""`,
+      ],
+      "--years 20",
+    )
+
+    expect result == CommandResult {
+      exit_code: 0,
+      stdout: """
+        Chance that any newts are left in year 20, with 95% intervals
+        Yearly rates: birth 1, death 0.75, migration 0.1 (halved at 300 m)
+        1,000 runs for each option, 60 events in an average run, seed 1
+
+        Rank  Could be  Dig                 Survival %          Gain in points  0%                     30%
+           1  1         Ash        22.6 (20.1 to 25.3)  +14.7 (+11.6 to +17.8)  |                --o--   |
+           2  2-3       (nothing)     7.9 (6.3 to 9.8)                          |     -o-                |
+           3  2-3       Far           6.7 (5.3 to 8.5)     -1.2 (-3.6 to +1.1)  |    -o-                 |
+
+        Clearly the best: Ash
+
+        """,
+    }
+  })
+}
