@@ -1,3 +1,5 @@
+import random
+
 const header = "kind,name,x,y,capacity,newts\n"
 
 // Returns the complaint about a reserve that has one good pond, and then these lines.
@@ -233,8 +235,29 @@ fn Layout.write(self, last_name: Str) -> Text {
   if @has_crlf { text.replace("\n", "\r\n") } else { text }
 }
 
-test "a reserve is the same however it's laid out" (layout: Layout) {
-  expect parse(layout.write("Ash")) == Reserve {
+fn hidden_row(line: Int) -> Text {
+  "line {line} looks like a row, but a quotation mark above it makes it part of a cell"
+}
+
+// A survey's last line goes on with the rest of its row, which can put the row's kind under `kind`.
+fn Layout.line_like_a_row(self, text: Str) -> Int? {
+  at = try text.lines().find_where(line => {
+    line.starts_with("4\"") and line.split(',').get(@others.size)?.trim() is some("pond" | "site")
+  })
+
+  at + 1
+}
+
+test "a reserve is the same however it's laid out, unless a note looks like a row" (
+  layout: Layout,
+) {
+  text = layout.write("Ash")
+  if layout.line_like_a_row(text) is some(line) {
+    expect parse(text) fails InvalidReserve { message: hidden_row(line) }
+    return
+  }
+
+  expect parse(text) == Reserve {
     ponds: [Pond { name: "Mill", x: 1.0, y: 2.0, capacity: 10, newts: 4 }],
     sites: [
       Pond { name: "Elm, north", x: -30.0, y: 4.5, capacity: 8, newts: 0 },
@@ -248,8 +271,84 @@ test "a mistake is reported on the line where its row starts, whatever the layou
 ) {
   text = layout.write("Mill")
   line = 1 + text.count("\n") - layout.others.sum(other => other.cell.count("\n"))
-  expected = "the name is already in use, on line {line}"
+  expected =
+    layout.line_like_a_row(text).map(hidden_row) else "the name is already in use, on line {line}"
   expect (parse(text).sites[1].name catch e { e.message }) == expected
+}
+
+// A reserve with a column for soil, typed by hand with its columns in any order.
+data Sheet { order: u64, gap: Gap, has_crlf: Bool, soils: Soils }
+type Soils = List<Soil> where 2 <= it.size <= 6
+
+table Soil     | cell: Str {
+  sand         | "sand"
+  quoted_ditto | `""""`
+  ditto        | `"`
+}
+
+// The first row is a pond, and then they're sites and ponds by turns.
+fn Sheet.write(self) -> Text {
+  var columns = List.filled_by(7, at => at), rng = random.new(@order)
+  rng.shuffle(edit columns)
+  var rows: List<List<Text>> = [["kind", "name", "x", "y", "capacity", "newts", "soil"]]
+  for at, soil in @soils {
+    (kind, newts) = if at % 2 == 0 { ("pond", "1") } else { ("site", "") }
+    rows.push([kind, "P{at}", "{at * 50}", "0", "5", newts, soil.cell])
+  }
+
+  rows
+    .map(row => columns.map(column => "{@gap.text}{row[column]}{@gap.text}").join(","))
+    .join(if @has_crlf { "\r\n" } else { "\n" })
+}
+
+test "every row is read or the reserve is refused, wherever there are ditto marks" (sheet: Sheet) {
+  found = {
+    reserve = parse(sheet.write())
+    "{reserve.ponds.size + reserve.sites.size} rows"
+  } catch e {
+    e.message
+  }
+
+  expect found == match sheet.soils.find(:ditto) {
+    none => "{sheet.soils.size} rows"
+    some(at) if at == sheet.soils.size - 1 => "a quote isn't closed, on line {at + 2}"
+    some(at) => hidden_row(at + 3)
+  }
+}
+
+// Returns the complaint about a reserve with this as line 4, in the middle of a note.
+fn complaint_about_note(line: Str) -> Text {
+  text =
+    "\nname,kind,x,y,capacity,newts,notes\nMill,pond,0,0,10,4,\"a\n{line}\nb\"\nAsh,site,0,0,5,,"
+  _ = parse(text) catch e { return e.message }
+  "accepted"
+}
+
+test complaint_about_note {
+  ",site,,,,,"                         => hidden_row(4)
+  "Dew,pond,1,2,3,0,deep,cold"         => hidden_row(4)
+  "Elm, \t site\u{a0},1,2,3,,"         => hidden_row(4)
+  "Elm,site,1,2,3,,\nOak,site,1,2,3,," => hidden_row(4)
+  "\n,,,,,,\nElm,site,1,2,3,,"         => hidden_row(6)
+  "Elm,site,1,2,3,"                    => "accepted"
+  "site,Elm,1,2,3,,"                   => "accepted"
+  "Elm,Site,1,2,3,,"                   => "accepted"
+  "Elm,pond weed,1,2,3,,"              => "accepted"
+}
+
+test "a heading can't hide a row either" {
+  text = "{header.trim()},\"\npond,Dew,0,0,9,2,\"\npond,Mill,0,0,10,4,\nsite,Ash,0,0,5,,\n"
+  expect parse(text) fails InvalidReserve { message: hidden_row(2) }
+}
+
+test "a hidden row is blamed for the mistakes that it seems to cause" {
+  expect complaint(
+    each(
+      "site,\",0,0,5,\nsite,Ash,0,0,5,\"",
+      "site,Ash,0,0,\",\nsite,Elm,0,0,\",",
+      "site,Ash,0,0,5,\"\nsite,\"Elm, north\",0,0,5,",
+    )
+  ) == hidden_row(4)
 }
 
 // A position in millionths of the file's unit, so that the tests' own arithmetic is exact.
