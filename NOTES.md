@@ -1,6 +1,10 @@
 # Notes
 
 ## Open questions about the spec
+- Should a real note of several lines be allowed to the left of `kind`? Its last line goes on with
+  the rest of its row, as in `now silted",pond,Mill,0,0,12,6`, so it can start inside a quoted cell
+  and look like a row. The rule goes for any order of columns, so such a reserve is refused, though
+  no row would be lost. It could be allowed when the row's first line doesn't look like a row too.
 - What should `--stock N` do when N newts won't fit in a site, or the pond that gives them has fewer
   than an option needs (2N for a pair)? Carrying them anyway would break rule 1. For now the study
   is refused as a bad setting, even if only one option is affected. Carrying as many as possible
@@ -32,6 +36,8 @@
 14. With `--stock 0`, or without the setting, the report is the one from before stocking, byte for
     byte, and comes as quickly.
 15. A reserve with the word `dries` in a heading is never simulated without a `dries` column.
+16. Every line that looks like a row, as README.md defines that, is read as a row, or the reserve is
+    refused.
 
 ## Other rules that a user would notice
 - Survival is at least one newt alive at the end. Newts have no sex or age, so one newt can restock
@@ -46,6 +52,8 @@
   count. Names that only look alike, such as `O` and `0`, are allowed.
 - Blank rows are skipped, even above the header, and spaces around a cell are ignored. Only columns
   that aren't read may share a heading.
+- A line that looks like a row is blamed before any mistake in the row whose cell it's in, even a
+  quote that's never closed. Any Unicode space around its `pond` or `site` is ignored.
 - A span goes by the decimals in the file, so 6.4 to 16.4 is exactly 10. One that falls short only
   in a coordinate's 16th digit may count as 10 too.
 - The arithmetic sets these limits: a capacity of up to 16,777,216, coordinates within a billion

@@ -62,6 +62,16 @@ with a letter beside it, so `sundries` is ignored. But so are `DriesPerCentury`,
 another word such as `droughts`, so look for the report's line about droughts. Beside a real `dries`
 column, a heading such as `Dries (source)` is ignored too.
 
+A lone `"`, such as a ditto mark, opens a quoted cell that takes in every line up to the next one. So
+a reserve is refused if a line that starts inside a quoted cell looks like a row: split at every
+comma, it has at least as many cells as the header, with `pond` or `site` under `kind`, spaces aside.
+The message gives the first such line. Other notes of several lines are allowed, and so is a ditto
+mark that's written `""""`, as a spreadsheet saves it. The rule has limits both ways:
+- A row can still be lost inside a quoted cell if it has too few cells or a misspelled kind.
+- A real note is refused if one of its lines looks like a row. That's likely for a note of several
+  lines to the left of `kind`, since its last line goes on with the rest of the row. Move that column
+  to the end.
+
 A reserve is refused if its ponds and sites together span less than 10 meters in both `x` and `y`,
 since that suggests degrees or kilometers. It's allowed if every row has the very same position.
 Wrong units with a wider span aren't noticed, such as feet, or kilometers for a reserve that's 10 km
@@ -269,6 +279,8 @@ any reserve, settings and seed. The lemmas are in src/proofs/.
 - Files and settings are read correctly, and bad ones are refused. The least span is compared with
   exact arithmetic, for reserves anywhere on the map.
 - A reserve with the word `dries` in a heading has a `dries` column that's read, or is refused.
+- Every line that looks like a row is read as one or the reserve is refused, with ditto marks in any
+  rows and the columns in any order.
 
 **Checked at run time:** that every capacity fits in the bytes that the vector code gives a count,
 that an option has at most 2^26 ponds, and that it can be stocked.

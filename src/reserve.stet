@@ -124,11 +124,20 @@ fn for_each_row<E>(text: Str, handle: fn(Row, Int) fails E) {
     max_row_bytes: strict.size + 1,
   }
 
-  refuse_misnamed_dries(read_headings(lines, options))
+  headings = read_headings(lines, options)
+  refuse_misnamed_dries(headings)
 
   var reader = csv.named_line_reader_with(options)
   cells = csv.RecordOptions { trim_cells: true, allow_missing: ["dries"] }
-  for line in lines {
+  for at, line in lines {
+    // Two ditto marks are valid CSV, for one cell that holds all that's between them.
+    if reader.is_mid_row() and looks_like_row(line, headings) {
+      fail InvalidReserve {
+        message: "line {at + 1} looks like a row, "
+          + "but a quotation mark above it makes it part of a cell",
+      }
+    }
+
     match reader.add_line(line) {
       :need_input => {}
       :invalid(kind) => fail csv.ParseError { line: reader.error_line(), kind }
@@ -172,6 +181,13 @@ fn refuse_misnamed_dries(headings: [Text]) {
       }
     }
   }
+}
+
+fn looks_like_row(line: Str, headings: [Text]) -> Bool {
+  cells = line.split(',').list()
+  cells.size >= headings.size
+    and find_column(headings, "kind") is some(column)
+    and Kind.from_name(unicode.trim(cells[column])) is not none
 }
 
 fn refuse_repeats(headings: [Text]) {
