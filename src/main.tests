@@ -942,3 +942,13 @@ test "a note of several lines is allowed, and so are ditto marks in quotes" with
     }
   })
 }
+
+test "a name that's only direction marks is refused as blank" with scenarios {
+  name = each("\u{200f}", "\u{200f} \u{61c}")
+  with_tool(() => {
+    expect run_on(
+      ["pond,Mill,0,0,12,6", "site,Ash,60,200,30,", "site,{name},10,10,200,"],
+      "--years 20",
+    ) == refusal(1, "the name is blank, on line 4")
+  })
+}
