@@ -45,6 +45,24 @@ test complaint {
   "site,Ash,0,0"           => "a row has a different number of cells than the header, on line 3"
 }
 
+// Asks the report's own table, so that this holds for whichever characters it leaves out.
+fn is_unseen(c: Char) -> Bool {
+  "{c}".is_blank() or unicode.format_table([["{c}"]], [:left]).is_blank()
+}
+
+test "a name is blank just when it has only blanks and what the table leaves out" {
+  kind = each("pond", "site")
+  for (low, high) in [(0, 0xff), (0x600, 0x61f), (0x2000, 0x206f), (0xfef0, 0xffff)] {
+    for code in low..=high {
+      odd = Char.of(u32(code)) else panic("these are all characters")
+      for name in ["{odd}", "{odd}\t{odd}", "\u{200e}{odd}\u{200b}", "{odd}A{odd}"] {
+        expect complaint("{kind},\"{name.replace("\"", "\"\"")}\",0,0,5,0\nsite,Ash,0,0,5,")
+          == if name.chars.all(is_unseen) { "the name is blank, on line 3" } else { "accepted" }
+      }
+    }
+  }
+}
+
 test "a reserve with no newts is refused" {
   expect parse(
     each("", header, "{header}pond,Mill,0,0,9,0\nsite,Ash,0,0,5,\n")
