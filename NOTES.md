@@ -45,8 +45,9 @@
 - An option is digging nothing, one site or, on request, two. `--dig` counts ponds, whatever they'd
   cost.
 - A long study is neither refused nor shows its progress. It prints nothing until it ends.
-- A reserve needs at least one newt and one site. Names must be different and not blank. A pond
-  needs a number of newts, up to its capacity, and a site's is blank or 0.
+- A reserve needs at least one newt and one site. Names must be different, and not blank once the
+  marks that the table leaves out are gone. A pond needs a number of newts, up to its capacity, and
+  a site's is blank or 0.
 - Labels are compared as the table prints them. It leaves out the marks U+200E, U+200F and U+061C,
   and shows a control character or another change of direction as U+FFFD. Spaces at the end don't
   count. Names that only look alike, such as `O` and `0`, are allowed.

@@ -274,7 +274,8 @@ any reserve, settings and seed. The lemmas are in src/proofs/.
   overlapping ranks. Ranking 100,000 options takes seconds at most.
 - With 10 to 30 runs, two options that each survive half the time get a clear winner in less than
   8% of studies.
-- No two rows have the same label, and a winner is named by its row's label.
+- No two rows have the same label, and a winner is named by its row's label. A name that has only
+  blanks and direction marks is refused.
 - A seed gives the same report on one core as on several, and the same as the reports on record.
 - Files and settings are read correctly, and bad ones are refused. The least span is compared with
   exact arithmetic, for reserves anywhere on the map.

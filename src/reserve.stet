@@ -212,7 +212,7 @@ fn erase_blank_rows(text: Str) -> List<Str> {
 }
 
 fn Row.mistake(self, names_taken: Set<Text>) -> Str? {
-  if @name.is_blank() { return "the name is blank" }
+  if is_blank_when_shown(@name) { return "the name is blank" }
   if names_taken.has(@name) { return "the name is already in use" }
   match (@kind, @newts) {
     (:pond, none) => "a pond needs a number of newts, even if it's 0"
@@ -220,4 +220,11 @@ fn Row.mistake(self, names_taken: Set<Text>) -> Str? {
     (:site, some(newts)) if newts > 0 => "a site can't have newts before it's dug"
     else => none
   }
+}
+
+// The report's table leaves out these marks of direction.
+fn is_blank_when_shown(name: Str) -> Bool {
+  unicode
+    .split_where(name, c => c is '\u{200e}' | '\u{200f}' | '\u{61c}')
+    .all(part => part.is_blank())
 }
