@@ -952,3 +952,43 @@ test "a name that's only direction marks is refused as blank" with scenarios {
     ) == refusal(1, "the name is blank, on line 4")
   })
 }
+
+// A pond with one newt, and this many sites, of which the first have these names.
+fn rows_with_sites(count: Int, names: [Str] = []) -> List<Text> {
+  ["pond,Mill,0,0,9,1"] + List.filled_by(count, at => {
+    name = if at < names.size { "{names[at]}" } else { "S{at + 1}" }
+    "site,{name},{at + 1},0,9,"
+  })
+}
+
+const too_many_sites = "--dig 2 allows at most 1,000 sites, and this reserve has 1,001"
+
+test "pairs of more than 1,000 sites are refused, before their labels or their stock"
+    with scenarios {
+  (sites, settings) = each(("A", "--stock 2"), ("A,B,A + B", ""), ("A", "--runs 10 --years 1"))
+  with_tool(() => {
+    expect run_on(rows_with_sites(1001, sites.split(',').list()), "--dig 2 {settings}")
+      == refusal(2, too_many_sites)
+  })
+}
+
+test "a reserve that's invalid whatever the settings is reported before its sites are counted"
+    with scenarios {
+  (sites, expected) = each(
+    ("A,A", refusal(1, "the name is already in use, on line 4")),
+    ("(nothing)", label_refusal("(nothing)")),
+    ("A,A\u{200f}", label_refusal("A")),
+  )
+
+  with_tool(() => {
+    expect run_on(rows_with_sites(1001, sites.split(',').list()), "--dig 2") == expected
+  })
+}
+
+test "single sites have no such limit, and the help gives the one for pairs" with scenarios {
+  with_tool(() => {
+    expect run_on(rows_with_sites(1001), "--runs 10 --years 1e-9").exit_code == 0
+    help = run_command("--help").stdout.lines()
+    expect help.any(line => line.contains("--dig N") and line.contains("at most 1,000 sites"))
+  })
+}
