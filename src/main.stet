@@ -84,6 +84,8 @@ fn Options.settings(self) -> Settings {
 
 // Says what's wrong with the first option that can't be stocked.
 fn stock_complaint(ground: Reserve, settings: Settings) -> Text? {
+  proved require study.can_list_options(ground.sites, settings.budget)
+
   if settings.stock == 0 { return none }  // There may be millions of options to list.
 
   donor = ground.ponds[stocking.find_donor(ground.ponds)]

@@ -18,6 +18,13 @@ const max_jobs_per_option = 500
 // The most ponds that there's money for.
 pub type Budget = Int where 1 <= it <= 2
 
+// Every option is held in memory, and pairs grow with the square of the sites.
+pub const max_sites_to_pair = 1000
+
+pub fn can_list_options(sites: [Pond], budget: Budget) -> Bool {
+  budget == 1 or sites.size <= max_sites_to_pair
+}
+
 pub data Settings {
   species: Species,
   years: Years,
@@ -48,6 +55,8 @@ data Totals { survived: Int = 0, events: Int = 0 }
 
 // The first finding is for digging nothing. No option may have an obstacle to stocking it.
 pub fn run(reserve: Reserve, settings: Settings) -> List<Finding> {
+  proved require can_list_options(reserve.sites, settings.budget)
+
   options = list_options(reserve.sites, settings.budget)
   size = batch_size(settings.runs, options.size)
   parallel.filled_by(options.size, number => {
@@ -59,6 +68,8 @@ pub fn run(reserve: Reserve, settings: Settings) -> List<Finding> {
 
 // Pairs come last, so that a larger budget leaves the other options with the same random numbers.
 pub fn list_options(sites: [Pond], budget: Budget) -> List<List<Pond>> {
+  proved require can_list_options(sites, budget)
+
   var options: List<List<Pond>> = [[]]
   for site in sites { options.push([site]) }
   if budget == 2 {
