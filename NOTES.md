@@ -44,7 +44,11 @@
   a pond, which flatters very small populations.
 - An option is digging nothing, one site or, on request, two. `--dig` counts ponds, whatever they'd
   cost.
-- A long study is neither refused nor shows its progress. It prints nothing until it ends.
+- A study isn't refused for being long, and doesn't show its progress. It prints nothing until it
+  ends.
+- Refusals come in this order: a reserve that's invalid whatever the settings, which includes labels
+  that clash without any pairs; too many sites for `--dig 2`; labels that clash because of pairs; and
+  a stock that's too large. Too many sites take about as long to refuse as to read.
 - A reserve needs at least one newt and one site. Names must be different, and not blank once the
   marks that the table leaves out are gone. A pond needs a number of newts, up to its capacity, and
   a site's is blank or 0.
@@ -68,7 +72,7 @@
 - Stocking may take a pond's last newt, and may fill a site. Both sites of a pair are stocked from
   the same pond, even if the first leaves it with fewer newts than another.
 - A `--stock` that's too large is refused for the first option that can't have it: single sites in
-  the file's order, then pairs. An invalid reserve is reported before that.
+  the file's order, then pairs.
 - The intervals are approximate, and with few runs they can be a little too narrow.
 - A newt that's turned back by a full pond still counts as an event.
 - Digging nothing is ranked like any other option. Options that tie share a rank, and are listed

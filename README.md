@@ -44,6 +44,9 @@ rates are invented, so use your own. `--runs` must be at least 10. `--help` list
     tmp/newts examples/fenwick.csv --runs 20000    # tell close options apart
     tmp/newts examples/fenwick.csv --years 50 --birth 0.9 --death 0.7 --migration 0.2 --range 500
 
+`--dig 2` allows at most 1,000 sites, whose half a million pairs take about 400 MB. With more, it's
+refused as a bad setting. `--dig 1` has no such limit.
+
 ## The reserve
 A CSV file lists the ponds, and the sites where one could be dug. `x` and `y` are in meters, not
 degrees, and `capacity` is the most newts that a pond can hold. An optional column, `dries`, is
@@ -239,6 +242,9 @@ any reserve, settings and seed. The lemmas are in src/proofs/.
 - Stocking never changes the total, and digging nothing leaves the ponds as they were.
 - An option is found impossible to stock just when a pond would go below empty or above full. That
   the command then refuses the study, and otherwise gives these ponds to the runs, is only tested.
+
+**Proved,** of the command: it never lists the pairs of more than 1,000 sites. That it then says why,
+and that 1,000 sites still work, is only tested.
 
 **Where the proofs stop:**
 - They start after the file and the settings have been read, and end when a run's outcome is passed

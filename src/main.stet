@@ -37,7 +37,7 @@ RateSetting is FromText {
 // century).
 data Options {
   file: cli.File,
-  dig: Budget = 1,           // how many ponds there's money for
+  dig: Budget = 1,           // how many ponds there's money for, where 2 allows at most 1,000 sites
   stock: Newts = 0,          // newts carried into each new pond, from the pond with the most
   runs: RunsSetting = 1000,  // simulated futures for each option
   years: Years = 100.0,      // how long the newts have to last
@@ -110,9 +110,19 @@ fn main() -> u8 {
   }
 
   settings = options.settings()
-  if report.repeated_label(study.list_options(ground.sites, settings.budget)) is some(label) {
+  has_too_many_sites = not study.can_list_options(ground.sites, settings.budget)
+
+  // Labels of single sites clash whatever the settings, so that's reported before the limit.
+  budget = if has_too_many_sites { 1 } else { settings.budget }
+  if report.repeated_label(study.list_options(ground.sites, budget)) is some(label) {
     message = "two options would both be shown as \"{label}\", so rename a site"
     return io.report(1, "newts: {system.unquoted_line(message)}")
+  }
+
+  if has_too_many_sites {
+    message = "--dig 2 allows at most {study.max_sites_to_pair.with_commas()} sites, "
+      + "and this reserve has {ground.sites.size.with_commas()}"
+    return io.report(2, "newts: {system.unquoted_line(message)}")
   }
 
   if stock_complaint(ground, settings) is some(complaint) {
