@@ -79,6 +79,8 @@
   with digging nothing first, then sites in the file's order, then pairs.
 - An option's random numbers depend on the seed and its position. `--dig 2` leaves the single sites'
   survival figures as they were, but reordering the file changes them, within their uncertainty.
+  The exception is with `--stock`, if ponds tie for the most newts. The first of them gives the
+  newts, so swapping two can change the figures entirely, as from 0.0% to 98.6%.
 - Percentages have enough places to show one run, and intervals are rounded outward.
 - The exit code is 1 for an invalid reserve, 2 for a bad setting or a file that can't be read as
   text, and 3 if the report can't be written. A difference that `--check` finds is a bug, and panics

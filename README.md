@@ -37,6 +37,10 @@ Too close to call: 5 options could be the best. Try a larger --runs.
 - **Could be** is the range of ranks that endless runs might give the option, at about 95%
   confidence, allowing for how many options it's compared with.
 
+Among many options, the top row is flattered, since it's there partly by luck. With 200 sites that
+were all useless, its interval was above the true chance for 99 of 100 seeds, and its gain is
+flattered in the same way. "Could be" and the verdict on the last line allow for that, so go by them.
+
 The intervals cover the luck of the runs, and not any error in the model or its rates. The default
 rates are invented, so use your own. `--runs` must be at least 10. `--help` lists every setting.
 
