@@ -5,11 +5,6 @@
   the rest of its row, as in `now silted",pond,Mill,0,0,12,6`, so it can start inside a quoted cell
   and look like a row. The rule goes for any order of columns, so such a reserve is refused, though
   no row would be lost. It could be allowed when the row's first line doesn't look like a row too.
-- What should `--stock N` do when N newts won't fit in a site, or the pond that gives them has fewer
-  than an option needs (2N for a pair)? Carrying them anyway would break rule 1. For now the study
-  is refused as a bad setting, even if only one option is affected. Carrying as many as possible
-  would also keep the rule, but the report's "Each new pond is stocked with N newts" would be false,
-  and a pair would need a rule for sharing.
 
 ## Rules that must always hold
 1. No pond ever holds a negative number of newts, or more than it has room for, with or without
@@ -38,6 +33,8 @@
 15. A reserve with the word `dries` in a heading is never simulated without a `dries` column.
 16. Every line that looks like a row, as README.md defines that, is read as a row, or the reserve is
     refused.
+17. A stock that any option can't have refuses the whole study, since options that are stocked
+    unequally can't be fairly compared.
 
 ## Other rules that a user would notice
 - Survival is at least one newt alive at the end. Newts have no sex or age, so one newt can restock
