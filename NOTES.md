@@ -44,8 +44,8 @@
 - A study isn't refused for being long, and doesn't show its progress. It prints nothing until it
   ends.
 - Refusals come in this order: a reserve that's invalid whatever the settings, which includes labels
-  that clash without any pairs; too many sites for `--dig 2`; labels that clash because of pairs; and
-  a stock that's too large. Too many sites take about as long to refuse as to read.
+  that clash without any pairs; too many sites for `--dig 2`; labels that clash because of pairs;
+  and a stock that's too large. Too many sites take about as long to refuse as to read.
 - A reserve needs at least one newt and one site. Names must be different, and not blank once the
   marks that the table leaves out are gone. A pond needs a number of newts, up to its capacity, and
   a site's is blank or 0.

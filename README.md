@@ -39,7 +39,8 @@ Too close to call: 5 options could be the best. Try a larger --runs.
 
 Among many options, the top row is flattered, since it's there partly by luck. With 200 sites that
 were all useless, its interval was above the true chance for 99 of 100 seeds, and its gain is
-flattered in the same way. "Could be" and the verdict on the last line allow for that, so go by them.
+flattered in the same way. "Could be" and the verdict on the last line allow for that, so go by
+them.
 
 The intervals cover the luck of the runs, and not any error in the model or its rates. The default
 rates are invented, so use your own. `--runs` must be at least 10. `--help` lists every setting.
@@ -62,22 +63,22 @@ pond,Mill Pond,200,300,44,18
 site,Long Meadow,360,380,32,
 ```
 
-If no column is headed `dries`, in lower case and with at most spaces or tabs around it, a reserve is
-refused for having that word in any other heading, in capitals or not. That catches `Dries`,
-`dries_per_century`, and `dries` followed by a no-break space or a line break. The word doesn't count
-with a letter beside it, so `sundries` is ignored. But so are `DriesPerCentury`, a misspelling and
-another word such as `droughts`, so look for the report's line about droughts. Beside a real `dries`
-column, a heading such as `Dries (source)` is ignored too.
+If no column is headed `dries`, in lower case and with at most spaces or tabs around it, a reserve
+is refused for having that word in any other heading, in capitals or not. That catches `Dries`,
+`dries_per_century`, and `dries` followed by a no-break space or a line break. The word doesn't
+count with a letter beside it, so `sundries` is ignored. But so are `DriesPerCentury`, a misspelling
+and another word such as `droughts`, so look for the report's line about droughts. Beside a real
+`dries` column, a heading such as `Dries (source)` is ignored too.
 
-A lone `"`, such as a ditto mark, opens a quoted cell that takes in every line up to the next one. So
-a reserve is refused if a line that starts inside a quoted cell looks like a row: split at every
-comma, it has at least as many cells as the header, with `pond` or `site` under `kind`, spaces aside.
-The message gives the first such line. Other notes of several lines are allowed, and so is a ditto
-mark that's written `""""`, as a spreadsheet saves it. The rule has limits both ways:
+A lone `"`, such as a ditto mark, opens a quoted cell that takes in every line up to the next one.
+So a reserve is refused if a line that starts inside a quoted cell looks like a row: split at every
+comma, it has at least as many cells as the header, with `pond` or `site` under `kind`, spaces
+aside. The message gives the first such line. Other notes of several lines are allowed, and so is a
+ditto mark that's written `""""`, as a spreadsheet saves it. The rule has limits both ways:
 - A row can still be lost inside a quoted cell if it has too few cells or a misspelled kind.
 - A real note is refused if one of its lines looks like a row. That's likely for a note of several
-  lines to the left of `kind`, since its last line goes on with the rest of the row. Move that column
-  to the end.
+  lines to the left of `kind`, since its last line goes on with the rest of the row. Move that
+  column to the end.
 
 A reserve is refused if its ponds and sites together span less than 10 meters in both `x` and `y`,
 since that suggests degrees or kilometers. It's allowed if every row has the very same position.
@@ -247,8 +248,8 @@ any reserve, settings and seed. The lemmas are in src/proofs/.
 - An option is found impossible to stock just when a pond would go below empty or above full. That
   the command then refuses the study, and otherwise gives these ponds to the runs, is only tested.
 
-**Proved,** of the command: it never lists the pairs of more than 1,000 sites. That it then says why,
-and that 1,000 sites still work, is only tested.
+**Proved,** of the command: it never lists the pairs of more than 1,000 sites. That it then says
+why, and that 1,000 sites still work, is only tested.
 
 **Where the proofs stop:**
 - They start after the file and the settings have been read, and end when a run's outcome is passed
