@@ -7,6 +7,7 @@ import ./estimate { Runs, Tally }
 import ./model { Model, Outcome }
 import ./plain
 import ./ranking
+import ./reserve
 import ./samples
 import ./study { Reference }
 
@@ -135,6 +136,23 @@ test "a setting that's out of range is refused" with scenarios {
   })
 }
 
+test "the help gives each setting's limits or its default" with scenarios {
+  (option, words) = each(
+    ("--dig N", "at most 1,000 sites"),
+    ("--stock N", "(0 by default)"),
+    ("--runs", "at least 10"),
+    ("--birth", "0, or 0.0001 to 100"),
+    ("--death", "0, or 0.0001 to 100"),
+    ("--migration", "0, or 0.0001 to 100"),
+    ("--toll PERCENT", "90 by default"),
+  )
+
+  with_tool(() => {
+    help = run_command("--help").stdout.lines()
+    expect help.any(line => line.contains(option) and line.contains(words))
+  })
+}
+
 test "a report that nobody reads ends the tool with 3" with scenarios {
   with_tool(() => {
     process = start_command("pair.csv --runs 10")
@@ -236,9 +254,6 @@ test "each rate may be 0, or from 0.0001 to 100" with scenarios {
       expect run_command("pair.csv --years 1e-9 {option} {rate}")
         == refusal(2, "{option} must be 0, or from 0.0001 to 100 (see --help)")
     }
-
-    help = run_command("--help").stdout.lines()
-    expect help.any(line => line.contains(option) and line.contains("0, or 0.0001 to 100"))
   })
 }
 
@@ -287,14 +302,12 @@ test "no number of runs that's allowed often names a false winner" with scenario
     }
 
     expect is_allowed("--runs 10")
-    help = run_command("--help").stdout.lines()
-    expect help.any(line => line.contains("--runs") and line.contains("at least 10"))
   })
 }
 
-// A pond and these sites, all in one place.
-fn rows_for(sites: [Str]) -> List<Text> {
-  ["pond,Mill,7,7,4,2"] + sites.map(name => "site,{name},7,7,4,")
+// A pond with one newt, and sites with these names, all in one place.
+fn rows_for(sites: [Text]) -> List<Text> {
+  ["pond,Mill,7,7,4,1"] + sites.map(name => "site,{name},7,7,4,")
 }
 
 fn label_refusal(label: Str) -> CommandResult {
@@ -312,7 +325,7 @@ test "two options with one label are refused, before any run" with scenarios {
   )
 
   with_tool(() => {
-    rows = rows_for(sites.split(',').list())
+    rows = rows_for(sites.split(',').map(name => "{name}"))
     expect run_on(rows, "--dig {dig} --runs 10 --years 1") == label_refusal(label)
     expect run_on(rows, "--dig {dig} --death 0 --years 1e300") == label_refusal(label)
   })
@@ -613,13 +626,6 @@ test "droughts are reported when only a site dries, and --check covers them" wit
   })
 }
 
-test "the help gives the toll" with scenarios {
-  with_tool(() => {
-    help = run_command("--help").stdout.lines()
-    expect help.any(line => line.contains("--toll PERCENT") and line.contains("90 by default"))
-  })
-}
-
 test "with a stock of 0, the report is as it was before stocking" with scenarios {
   with_tool(() => {
     result = run_with_droughts(
@@ -824,13 +830,6 @@ test "with only one site, money for two ponds needs no more newts" with scenario
   })
 }
 
-test "the help gives the stock" with scenarios {
-  with_tool(() => {
-    help = run_command("--help").stdout.lines()
-    expect help.any(line => line.contains("--stock N") and line.contains("(0 by default)"))
-  })
-}
-
 test "a heading that's nearly dries is refused, whatever the toll" with scenarios {
   (typed, shown) = each(
     ("Dries", "Dries"),
@@ -885,10 +884,6 @@ test "beside a dries column, another heading may have the word" with scenarios {
   })
 }
 
-fn hidden_row_refusal(line: Int) -> CommandResult {
-  refusal(1, "line {line} looks like a row, but a quotation mark above it makes it part of a cell")
-}
-
 test "ditto marks that would lose a row are refused" with scenarios {
   with_tool(() => {
     soil_last = run_on_lines([
@@ -906,7 +901,8 @@ test "ditto marks that would lose a row are refused" with scenarios {
       `Elm,",site,60,20,300,`,
     ])
 
-    expect soil_last == hidden_row_refusal(4) and soil_before_kind == hidden_row_refusal(4)
+    expect soil_last == refusal(1, reserve.hidden_row(4))
+    expect soil_before_kind == refusal(1, reserve.hidden_row(4))
   })
 }
 
@@ -953,12 +949,10 @@ test "a name that's only direction marks is refused as blank" with scenarios {
   })
 }
 
-// A pond with one newt, and this many sites, of which the first have these names.
-fn rows_with_sites(count: Int, names: [Str] = []) -> List<Text> {
-  ["pond,Mill,0,0,9,1"] + List.filled_by(count, at => {
-    name = if at < names.size { "{names[at]}" } else { "S{at + 1}" }
-    "site,{name},{at + 1},0,9,"
-  })
+// The rows of a reserve with 1,001 sites. The first ones have these names, between commas.
+fn one_site_too_many(first_names: Str) -> List<Text> {
+  named = first_names.split(',').map(name => "{name}")
+  rows_for(named + List.filled_by(1001 - named.size, at => "S{at}"))
 }
 
 const too_many_sites = "--dig 2 allows at most 1,000 sites, and this reserve has 1,001"
@@ -967,8 +961,7 @@ test "pairs of more than 1,000 sites are refused, before their labels or their s
     with scenarios {
   (sites, settings) = each(("A", "--stock 2"), ("A,B,A + B", ""), ("A", "--runs 10 --years 1"))
   with_tool(() => {
-    expect run_on(rows_with_sites(1001, sites.split(',').list()), "--dig 2 {settings}")
-      == refusal(2, too_many_sites)
+    expect run_on(one_site_too_many(sites), "--dig 2 {settings}") == refusal(2, too_many_sites)
   })
 }
 
@@ -981,14 +974,12 @@ test "a reserve that's invalid whatever the settings is reported before its site
   )
 
   with_tool(() => {
-    expect run_on(rows_with_sites(1001, sites.split(',').list()), "--dig 2") == expected
+    expect run_on(one_site_too_many(sites), "--dig 2") == expected
   })
 }
 
-test "single sites have no such limit, and the help gives the one for pairs" with scenarios {
+test "more than 1,000 sites can be ranked one at a time" with scenarios {
   with_tool(() => {
-    expect run_on(rows_with_sites(1001), "--runs 10 --years 1e-9").exit_code == 0
-    help = run_command("--help").stdout.lines()
-    expect help.any(line => line.contains("--dig N") and line.contains("at most 1,000 sites"))
+    expect run_on(one_site_too_many("A"), "--runs 10 --years 1e-9").exit_code == 0
   })
 }

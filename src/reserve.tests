@@ -253,7 +253,8 @@ fn Layout.write(self, last_name: Str) -> Text {
   if @has_crlf { text.replace("\n", "\r\n") } else { text }
 }
 
-fn hidden_row(line: Int) -> Text {
+// The complaint about a row that's inside a quoted cell.
+pub fn hidden_row(line: Int) -> Text {
   "line {line} looks like a row, but a quotation mark above it makes it part of a cell"
 }
 
