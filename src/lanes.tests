@@ -27,7 +27,11 @@ test "any small reserve gives the plain version's runs" (
   expect simulate(model, seed, first, count) == plain.simulate(model, seed, first, count)
 }
 
-test "so does any model that the types allow" (drawn: Model, seed: u64, first: Size) {
+test "any model that the types allow gives the plain version's runs" (
+  drawn: Model,
+  seed: u64,
+  first: Size,
+) {
   // Its rates can be enormous, so it's given only the time for some dozens of events.
   fastest = drawn.patches.map(patch => {
     room = F64(patch.capacity)
@@ -202,7 +206,7 @@ fn crowded_reserve(size: Int, capacity: reserve.Capacity) -> Model {
   Model(ponds, Species { ..newt, birth: 0.7 * F64(min(capacity, 1_000_000)) }, 50.0)
 }
 
-test "those rules hold in every lane, for large ponds and for many of them" {
+test "large ponds, and many ponds, stay between empty and full, and a move keeps their total" {
   (size, capacity) = (each(3, 33, 70), each(2, 255, 256, 65_536, reserve.max_capacity))
   model = crowded_reserve(size, capacity)
   moves = if capacity < 256 {

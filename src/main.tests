@@ -100,7 +100,7 @@ test "--check stops at a run that differs, and prints no report" with scenarios 
   }
 }
 
-test "a bad file is refused" with scenarios {
+test "an invalid reserve ends the tool with 1, and a missing file with 2" with scenarios {
   with_tool(() => {
     expect run_command("bad.csv") == refusal(1, "newts: must be 0 to 16777216, on line 2")
     expect run_command("x") == refusal(2, "\"x\": no such file or folder")
@@ -462,7 +462,7 @@ fn run_with_droughts(rows: [Str], settings: Str = "") -> CommandResult {
   run_on_lines(["kind,name,x,y,capacity,newts,dries", rows.join("\n")], settings)
 }
 
-test "with nothing that dries, the report is as it was before droughts" with scenarios {
+test "if nothing dries, even a toll of 100 gives the report with no droughts" with scenarios {
   with_tool(() => {
     result = run_with_droughts(
       [
@@ -491,7 +491,7 @@ test "with nothing that dries, the report is as it was before droughts" with sce
   })
 }
 
-test "so it is with a toll of 0" with scenarios {
+test "a toll of 0 gives the report with no droughts, however often the ponds dry" with scenarios {
   with_tool(() => {
     result = run_with_droughts(
       [
@@ -607,7 +607,7 @@ test "a pond refills after a drought, and only the births count as events" with 
   })
 }
 
-test "a bad figure for drying is refused, whatever the toll" with scenarios {
+test "a bad number under dries is refused, whatever the toll" with scenarios {
   with_tool(() => {
     expect run_with_droughts(["pond,Mill,0,0,12,6,20", "site,Ash,60,200,30,,sometimes"], "--toll 0")
       == refusal(1, "dries: must be a number, on line 3")
@@ -626,7 +626,7 @@ test "droughts are reported when only a site dries, and --check covers them" wit
   })
 }
 
-test "with a stock of 0, the report is as it was before stocking" with scenarios {
+test "a stock of 0 carries no newts, and the report has no line about stocking" with scenarios {
   with_tool(() => {
     result = run_with_droughts(
       [
@@ -715,7 +715,7 @@ test "each of a pair is stocked from the first pond that ties, and --check cover
   })
 }
 
-test "every option starts with as many newts as the reserve has" with scenarios {
+test "every stocked option starts with as many newts as the reserve has" with scenarios {
   with_tool(() => {
     result = run_on(
       [

@@ -85,7 +85,7 @@ test "a winner is named by its row's label, whatever its sites are called" (
   expect_named_as_in_row([first, second])
 }
 
-test "so is one with any control character, mark or odd space in its name" {
+test "a winner is named by its row's label, with any control character, mark or odd space in it" {
   for (low, high) in [(0, 0xff), (0x600, 0x61f), (0x2000, 0x206f), (0xfef0, 0xffff)] {
     for code in low..=high {
       odd = Char.of(u32(code)) else panic("these are all characters")

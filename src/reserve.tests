@@ -108,7 +108,7 @@ test "ponds and sites may dry never, or from 0.01 to 100 times a century" {
   expect reserve.ponds[0].dries == dries and reserve.sites[0].dries == dries
 }
 
-test "any other figure for drying is refused, with its column and its line" {
+test "a dries that isn't 0 or from 0.01 to 100 is refused, with its column and its line" {
   cell = each("sometimes", "20%", "-1", "5e-324", "0.00999", "100.000001", "inf", "NaN")
   message = parse(with_dries(cell)).ponds[0].name catch e { e.message }
   expect message.trim().starts_with("dries: must be ") and message.ends_with(", on line 2")
@@ -179,7 +179,7 @@ test "if a heading has the word dries, droughts are read or the reserve is refus
   expect_no_drought_lost(headings)
 }
 
-test "so it is with anything on either side of the word" {
+test "no drought is lost, whatever is on either side of the word dries in a heading" {
   for before in Piece.all {
     for after in Piece.all {
       expect_no_drought_lost([[before, after]])
@@ -190,7 +190,7 @@ test "so it is with anything on either side of the word" {
   }
 }
 
-test "another column can hold a pond's whole outline" {
+test "a column that isn't read can hold a pond's whole outline" {
   outline = "1 2,".repeat(300_000)
   text = "{header.trim()},shape\npond,Mill,0,0,10,4,\"{outline}\"\nsite,Ash,0,0,5,,\n"
   expect parse(text).sites.size == 1
@@ -355,7 +355,7 @@ test complaint_about_note {
   "Elm,pond weed,1,2,3,,"              => "accepted"
 }
 
-test "a heading can't hide a row either" {
+test "a row that's hidden in a quoted heading is refused" {
   text = "{header.trim()},\"\npond,Dew,0,0,9,2,\"\npond,Mill,0,0,10,4,\nsite,Ash,0,0,5,,\n"
   expect parse(text) fails InvalidReserve { message: hidden_row(2) }
 }
