@@ -89,6 +89,18 @@ test "beside a dries column, another heading may have the word" with scenarios {
   })
 }
 
+test "dries with a line break after it repeats a dries column" with scenarios {
+  with_tool(() => {
+    result = run_on_lines([
+      "kind,name,x,y,capacity,newts,dries,\"dries\n\"",
+      "pond,Mill,0,0,12,6,20,20",
+      "site,Ash,60,200,30,,5,5",
+    ])
+
+    expect result == refusal(1, "two columns are called dries")
+  })
+}
+
 test "ditto marks that would lose a row are refused" with scenarios {
   with_tool(() => {
     soil_last = run_on_lines([
@@ -108,6 +120,19 @@ test "ditto marks that would lose a row are refused" with scenarios {
 
     expect soil_last == refusal(1, reserve.hidden_row(4))
     expect soil_before_kind == refusal(1, reserve.hidden_row(4))
+  })
+}
+
+test "a note to the left of kind is refused if its last line looks like a row" with scenarios {
+  with_tool(() => {
+    result = run_on_lines([
+      "notes,kind,name,x,y,capacity,newts",
+      `"Once a mill`,
+      `now silted",pond,Mill,0,0,12,6`,
+      ",site,Ash,60,200,30,",
+    ])
+
+    expect result == refusal(1, reserve.hidden_row(3))
   })
 }
 
@@ -138,6 +163,44 @@ test "a note of several lines is allowed, and so are ditto marks in quotes" with
            3  2-3       Far           6.7 (5.3 to 8.5)     -1.2 (-3.6 to +1.1)  |    -o-                 |
 
         Clearly the best: Ash
+
+        """,
+    }
+  })
+}
+
+test "an untidy file gives the whole report, with droughts, pairs and a stock" with scenarios {
+  with_tool(() => {
+    result = run_on_lines(
+      [
+        "\u{feff},,,,,,,\r",
+        " name ,dries,owner,y,x,kind,newts,capacity\r",
+        "Mill,20,\"Estate, north\",0,0,pond,4,5\r",
+        ",,,,,,,\r",
+        " \"Elm, north\" ,,,120,50,site,,2\r",
+        "\r",
+        "Ash,50,Parish,-40,90,site,0,4\r",
+      ],
+      "--dig 2 --stock 2 --seed 7 --range 150 --death 0.3 --migration 0.5 --toll 60 --years 8 "
+        + "--runs 2000",
+    )
+
+    expect result == CommandResult {
+      exit_code: 0,
+      stdout: """
+        Chance that any newts are left in year 8, with 95% intervals
+        Yearly rates: birth 1, death 0.3, migration 0.5 (halved at 150 m)
+        Droughts dry 1 of 1 ponds and 1 of 2 sites, with a toll of 60%
+        Each new pond is stocked with 2 newts from Mill
+        2,000 runs for each option, 21 events in an average run, seed 7
+
+        Rank  Could be  Dig                           Survival %             Gain in points  40%                    70%
+           1  1         Elm, north        63.00 (60.86 to 65.09)  +14.25 (+11.18 to +17.28)  |                --o--   |
+           2  2         Elm, north + Ash  55.05 (52.86 to 57.22)     +6.30 (+3.20 to +9.38)  |          --o-          |
+           3  3         (nothing)         48.75 (46.56 to 50.95)                             |     --o-               |
+           4  4         Ash               42.50 (40.34 to 44.68)     -6.25 (-9.32 to -3.16)  |--o-                    |
+
+        Clearly the best: Elm, north
 
         """,
     }
