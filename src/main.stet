@@ -8,6 +8,7 @@ import ./estimate { max_runs }
 import ./model { Distance, Rate, Species, Years, default_toll }
 import ./report
 import ./reserve { Newts, Reserve }
+import ./reserve_file
 import ./stocking
 import ./study { Budget, Settings }
 import ./toll { Toll }
@@ -105,7 +106,7 @@ fn stock_complaint(ground: Reserve, settings: Settings) -> Text? {
 fn main() -> u8 {
   options = cli.read<Options>("newts") catch e { return cli.report(e) }
   text = io.read_text(options.file.path()) catch e { return io.report(2, "newts: {e}") }
-  ground = reserve.parse(text) catch e {
+  ground = reserve_file.parse(text) catch e {
     return io.report(1, "newts: {system.unquoted_line(e.message)}")
   }
 

@@ -6,7 +6,7 @@ import ../model { Model, Species }
 import ../plain
 import ../ranking
 import ../report
-import ../reserve
+import ../reserve_file
 import ../samples
 import ../study { Settings }
 
@@ -51,7 +51,7 @@ test "each setting reaches the simulation" with scenarios {
 
     species = Species { birth: 2.0, death: 1.5, migration: 0.4, range: 60.0 }
     settings = Settings { species, years: 3.0, runs: 40, seed: 8 }
-    ground = reserve.parse(pair)
+    ground = reserve_file.parse(pair)
     expect result.stdout == report.write(ground, study.run(ground, settings), settings)
   })
 }
