@@ -2,6 +2,7 @@
 import csv
 import unicode
 import ./reserve { Capacity, Coordinate, Dryness, Newts, Pond, Reserve }
+import ./sheet { HiddenRow, Sheet, find_column }
 
 // A reserve that's narrower than this, in both x and y, is taken to be in some larger unit.
 const min_span = 10.0
@@ -27,6 +28,10 @@ pub fn parse(text: Str) -> Reserve {
     fail match e {
       csv.ParseError(problem) => InvalidReserve { message: "{problem}" }
       csv.RecordError(problem) => InvalidReserve { message: "{problem}" }
+      HiddenRow(hidden) => InvalidReserve {
+        message: "line {hidden.line} looks like a row, "
+          + "but a quotation mark above it makes it part of a cell",
+      }
       InvalidReserve(problem) => problem
     }
   }
@@ -92,57 +97,19 @@ fn read_rows(text: Str) -> Reserve {
 
 // Passes on each row that isn't blank, with the line where it starts.
 fn for_each_row<E>(text: Str, handle: fn(Row, Int) fails E) {
-  strict = csv.repair(text, ',', csv.Leniency { trim_around_quotes: true })
-  lines = erase_blank_rows(strict)
+  repaired = sheet.repair(text)
+  var rows = Sheet(repaired, looks_like_row)
+  refuse_misnamed_dries(rows.headings())
+  rows.refuse_row_hidden_in_header()
 
-  // Columns that aren't read may share a name, and their cells may be of any size.
-  options = csv.Options {
-    header_rules: csv.HeaderRules { duplicate_names: :first },
-    max_row_bytes: strict.size + 1,
+  // A repeated heading does no harm until there's a row to take a cell from.
+  var has_row = rows.next_row()
+  if has_row { refuse_repeats(rows.headings()) }
+
+  while has_row {
+    handle(rows.decode<Row>(optional_columns: ["dries"]), rows.line())
+    has_row = rows.next_row()
   }
-
-  headings = read_headings(lines, options)
-  refuse_misnamed_dries(headings)
-
-  var reader = csv.named_line_reader_with(options)
-  cells = csv.RecordOptions { trim_cells: true, allow_missing: ["dries"] }
-  for at, line in lines {
-    // Two ditto marks are valid CSV, for one cell that holds all that's between them.
-    if reader.is_mid_row() and looks_like_row(line, headings) {
-      fail InvalidReserve {
-        message: "line {at + 1} looks like a row, "
-          + "but a quotation mark above it makes it part of a cell",
-      }
-    }
-
-    match reader.add_line(line) {
-      :need_input => {}
-      :invalid(kind) => fail csv.ParseError { line: reader.error_line(), kind }
-      :row => {
-        refuse_repeats(reader.names)
-        handle(reader.decode<Row>(cells), reader.line)
-      }
-    }
-  }
-
-  if reader.end() is :invalid(kind) { fail csv.ParseError { line: reader.error_line(), kind } }
-}
-
-// Returns no headings if the header is missing or isn't valid CSV.
-fn read_headings(lines: [Str], options: csv.Options) -> List<Text> {
-  var reader = csv.named_line_reader_with(options)
-  for line in lines {
-    if reader.add_line(line) is :invalid(_) or not reader.names.is_empty() { break }
-  }
-
-  reader.names
-}
-
-// This has to agree with the reader, which trims nothing else from a heading.
-const padding = ascii_set(" \t")
-
-fn find_column(headings: [Text], name: Str) -> Int? {
-  headings.find_where(heading => heading.trim_chars(padding) == name)
 }
 
 // This column may be missing, so a slip in its heading would give a study with no droughts.
@@ -160,13 +127,8 @@ fn refuse_misnamed_dries(headings: [Text]) {
   }
 }
 
-fn looks_like_row(line: Str, headings: [Text]) -> Bool {
-  cells = line.split(',').list()
-  cells.size >= headings.size
-    and find_column(headings, "kind") is some(column)
-    and Kind.from_name(unicode.trim(cells[column])) is not none
-}
-
+// This has to trim more than `find_column` does. A heading that ends in a line break is never the
+// column that's read, but it looks just like that column's, so the two count as a repeat.
 fn refuse_repeats(headings: [Text]) {
   for name in csv.column_names<Row>() {
     if headings.count(heading => heading.trim() == name) > 1 {
@@ -175,17 +137,11 @@ fn refuse_repeats(headings: [Text]) {
   }
 }
 
-// A reader skips only empty lines, but spreadsheets save an empty row as a line of commas. Such
-// lines are emptied and not removed, so that the others keep their numbers.
-fn erase_blank_rows(text: Str) -> List<Str> {
-  var lines = text.lines(), reader = csv.line_reader(',')
-  for at in 0..lines.size {
-    if reader.add_line(lines[at]) is :row and reader.row.all(cell => cell.is_blank()) {
-      for blank in reader.line - 1..=at { lines[blank] = "" }
-    }
-  }
-
-  lines
+fn looks_like_row(line: Str, headings: [Text]) -> Bool {
+  cells = line.split(',').list()
+  cells.size >= headings.size
+    and find_column(headings, "kind") is some(column)
+    and Kind.from_name(unicode.trim(cells[column])) is not none
 }
 
 fn Row.mistake(self, names_taken: Set<Text>) -> Str? {

@@ -296,7 +296,7 @@ test "a mistake is reported on the line where its row starts, whatever the layou
 }
 
 // A reserve with a column for soil, typed by hand with its columns in any order.
-data Sheet { order: u64, gap: Gap, has_crlf: Bool, soils: Soils }
+data SoilSurvey { order: u64, gap: Gap, has_crlf: Bool, soils: Soils }
 type Soils = List<Soil> where 2 <= it.size <= 6
 
 table Soil     | cell: Str {
@@ -306,7 +306,7 @@ table Soil     | cell: Str {
 }
 
 // The first row is a pond, and then they're sites and ponds by turns.
-fn Sheet.write(self) -> Text {
+fn SoilSurvey.write(self) -> Text {
   var columns = List.filled_by(7, at => at), rng = random.new(@order)
   rng.shuffle(edit columns)
   var rows: List<List<Text>> = [["kind", "name", "x", "y", "capacity", "newts", "soil"]]
@@ -320,17 +320,19 @@ fn Sheet.write(self) -> Text {
     .join(if @has_crlf { "\r\n" } else { "\n" })
 }
 
-test "every row is read or the reserve is refused, wherever there are ditto marks" (sheet: Sheet) {
+test "every row is read or the reserve is refused, wherever there are ditto marks" (
+  survey: SoilSurvey,
+) {
   found = {
-    reserve = parse(sheet.write())
+    reserve = parse(survey.write())
     "{reserve.ponds.size + reserve.sites.size} rows"
   } catch e {
     e.message
   }
 
-  expect found == match sheet.soils.find(:ditto) {
-    none => "{sheet.soils.size} rows"
-    some(at) if at == sheet.soils.size - 1 => "a quote isn't closed, on line {at + 2}"
+  expect found == match survey.soils.find(:ditto) {
+    none => "{survey.soils.size} rows"
+    some(at) if at == survey.soils.size - 1 => "a quote isn't closed, on line {at + 2}"
     some(at) => hidden_row(at + 3)
   }
 }
