@@ -1,7 +1,7 @@
 // Which refusal the command gives when several apply, in the order that NOTES.md lists.
 import server/scenarios
 import ../main { label_refusal, refusal, rows_for, run_on, run_on_lines, with_tool }
-import ../reserve_file
+import ../sheet { hidden_row }
 
 // The rows of a reserve with 1,001 sites. The first ones have these names, between commas.
 fn one_site_too_many(first_names: Str) -> List<Text> {
@@ -23,7 +23,7 @@ test "a repeated column is refused at the first row that's valid CSV, and no soo
   (rows, message) = each(
     ("", "no pond has any newts"),
     ("pond,Mill", "a row has a different number of cells than the header, on line 2"),
-    ("pond,\"Mill,0,0,4,2,0\nsite,Ash,0,0,4,,0", reserve_file.hidden_row(3)),
+    ("pond,\"Mill,0,0,4,2,0\nsite,Ash,0,0,4,,0", hidden_row(3)),
     ("lake,Mill,0,0,4,2,0\npond,Dew", "two columns are called x"),
   )
 

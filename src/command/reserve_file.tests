@@ -1,7 +1,7 @@
 // Which files the command takes as a reserve: their units, their headings and their quotes.
 import server/scenarios { CommandResult }
 import ../main { refusal, run_on, run_on_lines, run_with_droughts, with_tool }
-import ../reserve_file
+import ../sheet { hidden_row }
 
 const wrong_units = "the reserve is less than 10 meters across: "
   + "x and y must be in meters, and not degrees or kilometers"
@@ -118,8 +118,8 @@ test "ditto marks that would lose a row are refused" with scenarios {
       `Elm,",site,60,20,300,`,
     ])
 
-    expect soil_last == refusal(1, reserve_file.hidden_row(4))
-    expect soil_before_kind == refusal(1, reserve_file.hidden_row(4))
+    expect soil_last == refusal(1, hidden_row(4))
+    expect soil_before_kind == refusal(1, hidden_row(4))
   })
 }
 
@@ -132,7 +132,7 @@ test "a note to the left of kind is refused if its last line looks like a row" w
       ",site,Ash,60,200,30,",
     ])
 
-    expect result == refusal(1, reserve_file.hidden_row(3))
+    expect result == refusal(1, hidden_row(3))
   })
 }
 
