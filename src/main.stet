@@ -7,7 +7,7 @@ import system
 import ./estimate { max_runs }
 import ./model { Distance, Rate, Species, Years, default_toll }
 import ./report
-import ./reserve { Newts, Reserve }
+import ./reserve { Newts, Pond, Reserve }
 import ./reserve_file
 import ./stocking
 import ./study { Budget, Settings }
@@ -83,51 +83,12 @@ fn Options.settings(self) -> Settings {
   }
 }
 
-// Says what's wrong with the first option that can't be stocked.
-fn stock_complaint(ground: Reserve, settings: Settings) -> Text? {
-  proved require study.can_list_options(ground.sites, settings.budget)
-
-  if settings.stock == 0 { return none }  // There may be millions of options to list.
-
-  donor = ground.ponds[stocking.find_donor(ground.ponds)]
-  for dug in study.list_options(ground.sites, settings.budget) {
-    obstacle = stocking.obstacle(donor, dug, settings.stock) else continue
-    return match obstacle {
-      :too_few_newts => "would take {(settings.stock * dug.size).with_noun("newt")} "
-        + "from \"{donor.name}\", which has only {donor.newts.with_commas()}"
-      :too_small(site) =>
-        "won't fit in \"{site.name}\", which has room for only {site.capacity.with_commas()}"
-    }
-  }
-
-  none
-}
-
 fn main() -> u8 {
   options = cli.read<Options>("newts") catch e { return cli.report(e) }
   text = io.read_text(options.file.path()) catch e { return io.report(2, "newts: {e}") }
-  ground = reserve_file.parse(text) catch e {
-    return io.report(1, "newts: {system.unquoted_line(e.message)}")
-  }
-
   settings = options.settings()
-  has_too_many_sites = not study.can_list_options(ground.sites, settings.budget)
-
-  // Labels of single sites clash whatever the settings, so that's reported before the limit.
-  budget = if has_too_many_sites { 1 } else { settings.budget }
-  if report.repeated_label(study.list_options(ground.sites, budget)) is some(label) {
-    message = "two options would both be shown as \"{label}\", so rename a site"
-    return io.report(1, "newts: {system.unquoted_line(message)}")
-  }
-
-  if has_too_many_sites {
-    message = "--dig 2 allows at most {study.max_sites_to_pair.with_commas()} sites, "
-      + "and this reserve has {ground.sites.size.with_commas()}"
-    return io.report(2, "newts: {system.unquoted_line(message)}")
-  }
-
-  if stock_complaint(ground, settings) is some(complaint) {
-    return io.report(2, "newts: --stock {settings.stock} {system.unquoted_line(complaint)}")
+  ground = accept_reserve(text, settings) catch refusal {
+    return io.report(refusal.exit_code, "newts: {system.unquoted_line(refusal.message)}")
   }
 
   io.write_stdout(report.write(ground, study.run(ground, settings), settings)) catch e {
@@ -135,4 +96,61 @@ fn main() -> u8 {
   }
 
   0
+}
+
+data Refusal { exit_code: u8, message: Text }
+
+fn invalid_reserve(message: Str) -> Refusal { Refusal { exit_code: 1, message } }
+
+fn bad_setting(message: Str) -> Refusal { Refusal { exit_code: 2, message } }
+
+// Returns a reserve that can be studied with these settings. The refusals come in the order that
+// NOTES.md gives, which starts with what's wrong whatever the settings.
+fn accept_reserve(text: Str, settings: Settings) -> Reserve {
+  claim if succeeds { study.can_list_options(result.sites, settings.budget) }
+
+  ground = reserve_file.parse(text) catch e { fail invalid_reserve(e.message) }
+  refuse_repeated_label(ground.sites, budget: 1)
+  refuse_too_many_sites(ground.sites, settings.budget)
+  if settings.budget == 2 { refuse_repeated_label(ground.sites, budget: 2) }
+  refuse_large_stock(ground, settings)
+  ground
+}
+
+fn refuse_repeated_label(sites: [Pond], budget: Budget) {
+  proved require study.can_list_options(sites, budget)
+
+  if report.repeated_label(study.list_options(sites, budget)) is some(label) {
+    fail invalid_reserve("two options would both be shown as \"{label}\", so rename a site")
+  }
+}
+
+fn refuse_too_many_sites(sites: [Pond], budget: Budget) {
+  claim if succeeds { study.can_list_options(sites, budget) }
+
+  if not study.can_list_options(sites, budget) {
+    fail bad_setting(
+      "--dig 2 allows at most {study.max_sites_to_pair.with_commas()} sites, "
+        + "and this reserve has {sites.size.with_commas()}"
+    )
+  }
+}
+
+// Says what's wrong with the first option that can't be stocked.
+fn refuse_large_stock(ground: Reserve, settings: Settings) {
+  proved require study.can_list_options(ground.sites, settings.budget)
+
+  stock = settings.stock
+  if stock == 0 { return }  // There may be millions of options to list.
+
+  donor = ground.ponds[stocking.find_donor(ground.ponds)]
+  for dug in study.list_options(ground.sites, settings.budget) {
+    obstacle = stocking.obstacle(donor, dug, stock) else continue
+    fail bad_setting(match obstacle {
+      :too_few_newts => "--stock {stock} would take {(stock * dug.size).with_noun("newt")} "
+        + "from \"{donor.name}\", which has only {donor.newts.with_commas()}"
+      :too_small(site) => "--stock {stock} won't fit in \"{site.name}\", "
+        + "which has room for only {site.capacity.with_commas()}"
+    })
+  }
 }
