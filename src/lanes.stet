@@ -36,10 +36,11 @@ type Draws {
 // A lane that's masked out has no newts, so nothing happens in it, and its clock is NaN, so it's
 // never late.
 //
-// A count has `n` bytes. `d` is 1 if there are droughts, and otherwise it's 0 and their code is
-// left out. Testing for them at run time would slow a study without them by 2%.
-type Lanes<n, d> {
-  ponds: Ponds<n>,
+// A pond's count takes `count_bytes` bytes. `with_droughts` is 1 if there are droughts, and
+// otherwise it's 0 and their code is left out. Testing for them at run time would slow a study
+// without them by 2%.
+type Lanes<count_bytes, with_droughts> {
+  ponds: Ponds<count_bytes>,
   routes: List<Routes>,
   draws: Draws = Draws {},
   clock: [F64; width] = [F64.nan(); width],
@@ -85,8 +86,14 @@ pub fn each_run(model: Model, seed: u64, first: Size, count: Size, handle: fn(In
 }
 
 // A lane whose run has ended is given the next one, and stays masked out once there are no more.
-fn fill_lanes<n, d>(model: Model, seed: u64, first: Size, count: Size, handle: fn(Int, Outcome)) {
-  proved require d == 1 or not model.has_droughts()
+fn fill_lanes<count_bytes, with_droughts>(
+  model: Model,
+  seed: u64,
+  first: Size,
+  count: Size,
+  handle: fn(Int, Outcome),
+) {
+  proved require with_droughts == 1 or not model.has_droughts()
   claim before pass_on(number, outcome, _) { is_plain_run(model, seed, number, outcome) }
   claim before pass_on(_, outcome, _) {
     rules.fits(model.patches, outcome.newts) and rules.accounts_for_newts(model, outcome.newts)
@@ -98,7 +105,9 @@ fn fill_lanes<n, d>(model: Model, seed: u64, first: Size, count: Size, handle: f
 
   claim every number in first..first + count { pass_on(number) called }
 
-  var lanes = Lanes.new<n, d>(model), next: Int = first, free = u64.max_value()
+  var lanes = Lanes.new<count_bytes, with_droughts>(model)
+  var next: Int = first
+  var free = u64.max_value()
   var occupants: [Int?; width] = [none; width]  // which run each lane is working on
   loop {
     invariant lanes.is_ready(model) and lanes.are_running(occupants, free, model, seed)
@@ -151,15 +160,19 @@ inline fn pass_on(number: Int, outcome: Outcome, handle: fn(Int, Outcome)) {
   handle(number, outcome)
 }
 
-fn Lanes.new<n, d>(model: Model) -> Lanes<n, d> {
-  proved require d == 1 or not model.has_droughts()
+fn Lanes.new<count_bytes, with_droughts>(model: Model) -> Lanes<count_bytes, with_droughts> {
+  proved require with_droughts == 1 or not model.has_droughts()
   claim result.is_ready(model) and result.running == 0
 
   routes = List.filled_by(model.patches.size, from => Routes(model, from))
-  Lanes<n, d> { ponds: Ponds.new<n>(model), routes, weather: [Weather.calm(); width] }
+  Lanes<count_bytes, with_droughts> {
+    ponds: Ponds.new<count_bytes>(model),
+    routes,
+    weather: [Weather.calm(); width],
+  }
 }
 
-fn Lanes.start<n, d>(edit self, k: Int, model: Model, seed: u64, number: Int) {
+fn Lanes.start(edit self, k: Int, model: Model, seed: u64, number: Int) {
   proved require 0 <= k < width and @is_ready(model)
   claim @is_ready(model) and @keeps_other_lanes(old self, k) and has_bit(@running, k)
   claim identical(@state(k), rules.first_state(model, Stream(seed, number)))
@@ -173,7 +186,7 @@ fn Lanes.start<n, d>(edit self, k: Int, model: Model, seed: u64, number: Int) {
   }
 
   var stream = Stream(seed, number)
-  if d == 1 { @set_weather(k, Weather(model, stream)) }
+  if with_droughts == 1 { @set_weather(k, Weather(model, stream)) }
   proof drawing_in_order(stream)
   edit draws = @draws
   draws.wait[k] = stream.fraction().ln()
@@ -189,14 +202,14 @@ fn Lanes.start<n, d>(edit self, k: Int, model: Model, seed: u64, number: Int) {
   prove identical(@draws.lane(k), rules.draw(Stream(seed, number)))
 }
 
-inline fn Lanes.set_weather<n, d>(edit self, k: Int, weather: Weather) {
+inline fn Lanes.set_weather(edit self, k: Int, weather: Weather) {
   proved require 0 <= k < width
 
   @weather[k] = weather
   @due[k] = weather.due
 }
 
-fn Lanes.mask_out<n, d>(edit self, k: Int, model: Model) {
+fn Lanes.mask_out(edit self, k: Int, model: Model) {
   proved require 0 <= k < width and @is_ready(model)
   claim @is_ready(model) and @keeps_other_lanes(old self, k) and not has_bit(@running, k)
 
@@ -211,7 +224,7 @@ fn Lanes.mask_out<n, d>(edit self, k: Int, model: Model) {
   @running &= ~(u64(1) << k)
 }
 
-inline fn Lanes.finish<n, d>(self, k: Int, model: Model, seed: u64, number: Int) -> Outcome {
+inline fn Lanes.finish(self, k: Int, model: Model, seed: u64, number: Int) -> Outcome {
   proved require 0 <= k < width and identical(@ponds.model, model) and @has_ended(k, model)
   proved require rules.is_on_course(model, Stream(seed, number), @state(k))
   claim is_plain_run(model, seed, number, result)
@@ -231,7 +244,7 @@ inline fn Lanes.finish<n, d>(self, k: Int, model: Model, seed: u64, number: Int)
 }
 
 // Returns none if the run may have more events or droughts, beyond the horizon.
-fn Lanes.outcome<n, d>(self, k: Int, model: Model) -> Outcome? {
+fn Lanes.outcome(self, k: Int, model: Model) -> Outcome? {
   proved require 0 <= k < width and identical(@ponds.model, model) and @has_ended(k, model)
   claim if result is some(outcome) { @state(k).is_over(model) and @state(k).matches(outcome) }
   claim if model.years <= horizon { result is not none }
@@ -251,7 +264,7 @@ fn Lanes.outcome<n, d>(self, k: Int, model: Model) -> Outcome? {
 //
 // This order of the stages is the fastest that was found. This isn't a `simd fn`, so they aren't
 // inlined into it, which would spill registers.
-inline fn Lanes.step<n, d>(edit self, model: Model) -> u64 {
+inline fn Lanes.step(edit self, model: Model) -> u64 {
   proved require @is_ready(model)
   claim @is_ready(model)
 
@@ -297,7 +310,7 @@ inline fn Lanes.step<n, d>(edit self, model: Model) -> u64 {
   @draw_and_store_rates()
   @draws.take_logarithms()
   @finish_moves(model, choices.moving)
-  if d == 1 and choices.drying != 0 { @finish_droughts(model, choices.drying) }
+  if with_droughts == 1 and choices.drying != 0 { @finish_droughts(model, choices.drying) }
   @steps += 1
   prove every k in 0..width {
     identical(@draws.lane(k), rules.draw(before.draws.stream(k)))
@@ -319,7 +332,7 @@ inline fn Lanes.step<n, d>(edit self, model: Model) -> u64 {
   0
 }
 
-simd fn Lanes.find_waits<n, d>(edit self) {
+simd fn Lanes.find_waits(edit self) {
   proved require @ponds.has_fresh_rates()
   claim never panics
   claim @ponds.has_same_newts(old @ponds) and @has_waits()
@@ -332,7 +345,7 @@ simd fn Lanes.find_waits<n, d>(edit self) {
 // Chooses each lane's pond and what happens there, and moves its clock on. A newt that sets out is
 // taken from its pond here, and `finish_moves` puts it in another. If a drought comes first, the
 // clock moves on to that instead, and the newts are left for `finish_droughts`.
-simd fn Lanes.take_events<n, d>(edit self, death: F32, years: F64) -> Choices {
+simd fn Lanes.take_events(edit self, death: F32, years: F64) -> Choices {
   spec model = old @ponds.model
   proved require identical(death, model.death) and identical(years, min(model.years, horizon))
   proved require @has_waits() and every k in 0..width { @is_sound(k) }
@@ -370,7 +383,7 @@ simd fn Lanes.take_events<n, d>(edit self, death: F32, years: F64) -> Choices {
     }
   }
 
-  claim d == 1 or result.drying == 0
+  claim with_droughts == 1 or result.drying == 0
 
   spec before = self
   var targets = [F32(0); width]
@@ -408,7 +421,7 @@ simd fn Lanes.take_events<n, d>(edit self, death: F32, years: F64) -> Choices {
   spec event_counts = counts
   spec event_moving = moving
   var drying: u64 = 0
-  if d == 1 {
+  if with_droughts == 1 {
     drying = masks.bitmask_x64(k => @due[k] < times[k])
     for k in 0..width {
       counts[k] = if @due[k] < times[k] { chosen.count[k] } else { counts[k] }
@@ -531,7 +544,7 @@ inline fn is_any_after(times: [F64; width], years: F64) -> Bool {
 }
 
 // The two jobs use different parts of the processor, so they overlap if they take short turns.
-simd fn Lanes.draw_and_store_rates<n, d>(edit self) {
+simd fn Lanes.draw_and_store_rates(edit self) {
   proved require @ponds.awaits(@new_rates, 0)
   claim never panics
   claim @ponds.has_same_newts(old @ponds) and @ponds.has_fresh_rates()
@@ -611,7 +624,7 @@ simd fn Draws.take_logarithms(edit self) {
 
 // Puts each newt that set out in its new pond, or back home if that one's full. Most events aren't
 // moves, so this visits only the lanes that need it.
-simd fn Lanes.finish_moves<n, d>(edit self, model: Model, moving: u64) {
+simd fn Lanes.finish_moves(edit self, model: Model, moving: u64) {
   proved require identical(@ponds.model, model)
     and @ponds.has_fresh_rates()
     and are_routes(@routes, model)
@@ -619,10 +632,10 @@ simd fn Lanes.finish_moves<n, d>(edit self, model: Model, moving: u64) {
     if has_bit(moving, k) { has_room(model, @ponds.newts(k), @sources[k]) }
   }
 
-  proved require @has_due_times() and (d == 1 or not model.has_droughts())
+  proved require @has_due_times() and (with_droughts == 1 or not model.has_droughts())
   claim never panics
   claim @has_due_times()
-  claim d == 1 or identical(@weather, old @weather)
+  claim with_droughts == 1 or identical(@weather, old @weather)
   claim every k in 0..width {
     identical(@weather[k], (old self).weather_after_move(model, k, has_bit(moving, k)))
   }
@@ -666,14 +679,14 @@ simd fn Lanes.finish_moves<n, d>(edit self, model: Model, moving: u64) {
     }
 
     proof unfold rules.weather_for_move(model, @weather[k], from, @route_bits[k], @clock[k])
-    if d == 1 and model.dryness(to) > @weather[k].reach {
+    if with_droughts == 1 and model.dryness(to) > @weather[k].reach {
       @set_weather(k, @weather[k].redrawn(model.dryness(to), @clock[k]))
     }
   }
 }
 
 // Takes the toll in each lane that has a drought, and draws its next one.
-simd fn Lanes.finish_droughts<n, d>(edit self, model: Model, drying: u64) {
+simd fn Lanes.finish_droughts(edit self, model: Model, drying: u64) {
   proved require identical(@ponds.model, model) and @ponds.has_fresh_rates() and @has_due_times()
   claim never panics except [count_drought]
   claim identical(@ponds.model, model) and @ponds.has_fresh_rates() and @has_due_times()
@@ -704,7 +717,12 @@ simd fn Lanes.finish_droughts<n, d>(edit self, model: Model, drying: u64) {
 inline fn count_drought(edit droughts: Int) { droughts += 1 }
 
 // Takes a drought's toll in one lane, and returns the reach that the next one needs.
-inline fn dry_ponds<n>(edit ponds: Ponds<n>, k: Int, model: Model, weather: Weather) -> Dryness {
+inline fn dry_ponds<count_bytes>(
+  edit ponds: Ponds<count_bytes>,
+  k: Int,
+  model: Model,
+  weather: Weather,
+) -> Dryness {
   proved require 0 <= k < width and identical(ponds.model, model) and ponds.has_fresh_rates()
   claim never panics
   claim identical(ponds.model, model) and ponds.has_fresh_rates()

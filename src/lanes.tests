@@ -140,7 +140,7 @@ test "a pond that has stood empty for ages dries as soon as a newt is in it" {
   }
 }
 
-fn Lanes.counts<n, d>(self, k: Int, model: Model) -> List<Int> {
+fn Lanes.counts(self, k: Int, model: Model) -> List<Int> {
   List.filled_by(model.patches.size, at => Int(@ponds.count(at, k)))
 }
 
@@ -158,8 +158,8 @@ fn expect_drought_rules_kept(model: Model, before: [Int], after: [Int]) {
 
 // Tries the first events of `runs` lanes and one that's masked out, and returns how many were
 // moves.
-fn expect_rules_kept<n, d>(model: Model, seed: u64, runs: Int) -> Int {
-  var lanes = Lanes.new<n, d>(model), moves = 0
+fn expect_rules_kept<count_bytes, with_droughts>(model: Model, seed: u64, runs: Int) -> Int {
+  var lanes = Lanes.new<count_bytes, with_droughts>(model), moves = 0
   for k in 0..runs { lanes.start(k, model, seed, k) }
   for _ in 0..20 {
     before = List.filled_by(min(runs + 1, width), k => lanes.counts(k, model))

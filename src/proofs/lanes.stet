@@ -137,7 +137,7 @@ proof fn drawing_in_order(stream: Stream) {
 }
 
 // The run in one lane.
-spec fn Lanes.state<n, d>(self, k: Int) -> State {
+spec fn Lanes.state(self, k: Int) -> State {
   require 0 <= k < width
 
   State {
@@ -150,11 +150,11 @@ spec fn Lanes.state<n, d>(self, k: Int) -> State {
   }
 }
 
-spec fn Lanes.is_sound<n, d>(self, k: Int) -> Bool {
+spec fn Lanes.is_sound(self, k: Int) -> Bool {
   require 0 <= k < width
 
   identical(@due[k], @weather[k].due)
-    and (d == 1 or identical(@weather[k], Weather.calm()))
+    and (with_droughts == 1 or identical(@weather[k], Weather.calm()))
     and if has_bit(@running, k) {
       is_in_range(@state(k))
     } else {
@@ -166,7 +166,7 @@ spec fn is_empty(newts: [Int]) -> Bool {
   every count in newts { count == 0 }
 }
 
-spec fn Lanes.has_waits<n, d>(self) -> Bool {
+spec fn Lanes.has_waits(self) -> Bool {
   @ponds.has_fresh_rates() and @ponds.has_fresh_starts() and every k in 0..width {
     identical(@total_rates[k], @state(k).total_rate(@ponds.model))
       and identical(@waits[k], @draws.wait[k] / @total_rates[k])
@@ -279,11 +279,11 @@ proof fn choice_is_right(
   unfold arrived(model, newts, pond, state.numbers.picks.route)
 }
 
-spec fn Lanes.has_due_times<n, d>(self) -> Bool {
+spec fn Lanes.has_due_times(self) -> Bool {
   every k in 0..width { identical(@due[k], @weather[k].due) }
 }
 
-spec fn Lanes.weather_after_move<n, d>(self, model: Model, k: Int, has_moved: Bool) -> Weather {
+spec fn Lanes.weather_after_move(self, model: Model, k: Int, has_moved: Bool) -> Weather {
   require 0 <= k < width
 
   if not has_moved { return @weather[k] }
@@ -291,9 +291,9 @@ spec fn Lanes.weather_after_move<n, d>(self, model: Model, k: Int, has_moved: Bo
 }
 
 // A lane has had the drought that was due in it before, or else it's as it was.
-spec fn Lanes.has_dried<n, d>(
+spec fn Lanes.has_dried(
   self,
-  before: Lanes<n, d>,
+  before: Lanes<count_bytes, with_droughts>,
   model: Model,
   k: Int,
   is_done: Bool,
@@ -315,15 +315,15 @@ spec fn Lanes.has_dried<n, d>(
 }
 
 // What's true between steps.
-spec fn Lanes.is_ready<n, d>(self, model: Model) -> Bool {
-  (d == 1 or not model.has_droughts())
+spec fn Lanes.is_ready(self, model: Model) -> Bool {
+  (with_droughts == 1 or not model.has_droughts())
     and identical(@ponds.model, model)
     and @ponds.has_fresh_rates()
     and are_routes(@routes, model)
     and every k in 0..width { @is_sound(k) }
 }
 
-spec fn Lanes.has_ended<n, d>(self, k: Int, model: Model) -> Bool {
+spec fn Lanes.has_ended(self, k: Int, model: Model) -> Bool {
   require 0 <= k < width
 
   has_bit(@running, k)
@@ -332,7 +332,7 @@ spec fn Lanes.has_ended<n, d>(self, k: Int, model: Model) -> Bool {
     and identical(@total_rates[k], @state(k).total_rate(model))
 }
 
-spec fn Lanes.keeps_other_lanes<n, d>(self, before: Lanes<n, d>, k: Int) -> Bool {
+spec fn Lanes.keeps_other_lanes(self, before: Lanes<count_bytes, with_droughts>, k: Int) -> Bool {
   every j in 0..width {
     j == k
       or (identical(@state(j), before.state(j))
@@ -341,7 +341,7 @@ spec fn Lanes.keeps_other_lanes<n, d>(self, before: Lanes<n, d>, k: Int) -> Bool
 }
 
 // Each occupied lane has got partway through its run, or to the end of it if the lane is free.
-spec fn Lanes.are_running<n, d>(
+spec fn Lanes.are_running(
   self,
   occupants: [Int?; width],
   free: u64,
