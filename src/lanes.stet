@@ -9,7 +9,9 @@ import masks
 import cpu/simd512
 import ./model { Model, Outcome }
 import ./plain
-import ./ponds { Floats, NewRates, Ponds, Words, room_in, terms_in, to_float, width }
+import ./ponds {
+  Floats, NewRates, Ponds, Terms, TermRows, Words, room_in, terms_in, to_float, width,
+}
 import ./reserve { Dryness }
 import ./routes { Routes }
 import ./rules { Numbers, Picks, State }
@@ -20,6 +22,9 @@ import ./weather { Weather }
 // small that it's losing digits. The wait for that event is always longer than this many years, so
 // the lanes stop here, and leave a run that goes further to the plain version.
 const horizon = 1e20
+
+// In years from the start of each lane's run.
+type Times = [F64; width]
 
 // One Stream in each lane, and the four numbers that it has drawn for the next event.
 type Draws {
@@ -43,7 +48,7 @@ type Lanes<count_bytes, with_droughts> {
   ponds: Ponds<count_bytes>,
   routes: List<Routes>,
   draws: Draws = Draws {},
-  clock: [F64; width] = [F64.nan(); width],
+  clock: Times = [F64.nan(); width],
   running: u64 = 0,  // a bit for each lane
   steps: Int = 0,    // in each, every running lane takes one event or one drought
   first_step: [Int; width] = [0; width],
@@ -56,7 +61,7 @@ type Lanes<count_bytes, with_droughts> {
   new_rates: NewRates = NewRates {},
 
   weather: [Weather; width],
-  due: [F64; width] = [F64.infinity(); width],  // each weather's own, side by side for the vectors
+  due: Times = [F64.infinity(); width],  // each weather's own, side by side for the vectors
   droughts: [Int; width] = [0; width],
 }
 
@@ -345,6 +350,9 @@ simd fn Lanes.find_waits(edit self) {
 // Chooses each lane's pond and what happens there, and moves its clock on. A newt that sets out is
 // taken from its pond here, and `finish_moves` puts it in another. If a drought comes first, the
 // clock moves on to that instead, and the newts are left for `finish_droughts`.
+//
+// Its helpers are all `inline`, so that their rows can stay in registers. The `prove` steps stay
+// here, since they tie those rows together.
 simd fn Lanes.take_events(edit self, death: F32, years: F64) -> Choices {
   spec model = old @ponds.model
   proved require identical(death, model.death) and identical(years, min(model.years, horizon))
@@ -390,55 +398,13 @@ simd fn Lanes.take_events(edit self, death: F32, years: F64) -> Choices {
   for k in 0..width { targets[k] = @draws.pond[k] * @total_rates[k] }
   chosen = @ponds.choose(targets)
   terms = @ponds.terms_of(chosen.pond)
-
-  var birth = [F32(0); width], staying = [F32(0); width], choice = [F32(0); width]
-  for k in 0..width {
-    birth[k] = terms.lane(k).birth_rate(to_float(chosen.count[k]))
-  }
-
-  for k in 0..width { staying[k] = birth[k] + death }
-  for k in 0..width { choice[k] = @draws.kind[k] * (staying[k] + terms.leaving[k]) }
-  var moving = lanes_at_least(choice, staying) & @running
-
-  // A full pond's birth rate is 0, so it never has a birth.
-  var counts = [u32(0); width]
-  for k in 0..width {
-    count = chosen.count[k]
-    counts[k] = if count == 0 { 0 } else if choice[k] < birth[k] { count +% 1 } else { count -% 1 }
-  }
+  var counts = copy chosen.count
+  setting_out = change_counts(edit counts, terms, death, @draws.kind)
 
   // The clocks come last, when the divisions that they wait for are long done.
-  var times = [0.0; width]
-  for k in 0..width { times[k] = @clock[k] - F64(@waits[k]) }
-  prove every k in 0..width {
-    if has_bit(@running, k) {
-      identical(times[k], lane_event_time(model, before.state(k)))
-    } else {
-      times[k].is_nan()
-    }
-  }
-
-  spec event_counts = counts
-  spec event_moving = moving
-  var drying: u64 = 0
-  if with_droughts == 1 {
-    drying = masks.bitmask_x64(k => @due[k] < times[k])
-    for k in 0..width {
-      counts[k] = if @due[k] < times[k] { chosen.count[k] } else { counts[k] }
-    }
-
-    for k in 0..width {
-      times[k] = if @due[k] < times[k] { @due[k] } else { times[k] }
-    }
-
-    moving &= ~drying
-  }
-
-  prove every k in 0..width {
-    has_bit(moving, k) == (has_bit(event_moving, k) and not has_bit(drying, k))
-      and counts[k] == (if has_bit(drying, k) { chosen.count[k] } else { event_counts[k] })
-  }
-
+  var times = @event_times()
+  drying = @put_droughts_first(edit times, edit counts, chosen.count)
+  moving = setting_out & @running & ~drying
   prove every k in 0..width {
     if has_bit(@running, k) {
       identical(times[k], lane_time(model, before.state(k)))
@@ -448,6 +414,7 @@ simd fn Lanes.take_events(edit self, death: F32, years: F64) -> Choices {
     }
   }
 
+  // Nothing has been stored yet, so if any lane is late, they all stay as they were.
   if is_any_after(times, years) {
     prove every k in 0..width {
       if times[k] > years { has_bit(@running, k) and has_stopped(model, before.state(k)) }
@@ -494,6 +461,75 @@ simd fn Lanes.take_events(edit self, death: F32, years: F64) -> Choices {
   Choices { late: 0, moving, drying }
 }
 
+// Chooses a birth, a death or a move in each lane's pond, and adds or takes away that newt. Returns
+// the lanes in which it sets out.
+inline fn change_counts(edit counts: Words, terms: TermRows, death: F32, fractions: Floats) -> u64 {
+  claim every k in 0..width {
+    counts[k] == lane_count(terms.lane(k), death, (old counts)[k], fractions[k])
+      and has_bit(result, k) == lane_sets_out(terms.lane(k), death, (old counts)[k], fractions[k])
+  }
+
+  var birth = [F32(0); width], staying = [F32(0); width], choice = [F32(0); width]
+  for k in 0..width { birth[k] = terms.lane(k).birth_rate(to_float(counts[k])) }
+  for k in 0..width { staying[k] = birth[k] + death }
+  for k in 0..width { choice[k] = fractions[k] * (staying[k] + terms.leaving[k]) }
+  setting_out = lanes_at_least(choice, staying)
+
+  // A full pond's birth rate is 0, so it never has a birth.
+  for k in 0..width {
+    count = counts[k]
+    counts[k] = if count == 0 { 0 } else if choice[k] < birth[k] { count +% 1 } else { count -% 1 }
+  }
+
+  setting_out
+}
+
+// When each lane's next event would come.
+inline fn Lanes.event_times(self) -> Times {
+  proved require @has_waits() and every k in 0..width { @is_sound(k) }
+  claim every k in 0..width {
+    identical(result[k], lane_event_time(@ponds.model, @state(k)))
+  }
+
+  claim every k in 0..width { has_bit(@running, k) or result[k].is_nan() } by {
+    stopped_clock_stays_stopped(@clock[k], F64(@waits[k]))
+  }
+
+  var times = [0.0; width]
+  for k in 0..width { times[k] = @clock[k] - F64(@waits[k]) }
+  times
+}
+
+// Returns the lanes whose drought comes before their event. Each gets the drought's time, and the
+// count that it had before the event was chosen. A vector can't skip a lane, so an event is
+// chosen in all of them, and is taken back here.
+inline fn Lanes.put_droughts_first(
+  self,
+  edit times: Times,
+  edit counts: Words,
+  counts_before: Words,
+) -> u64 {
+  claim with_droughts == 1 or result == 0
+  claim every k in 0..width {
+    has_bit(result, k) == (with_droughts == 1 and @due[k] < (old times)[k])
+      and identical(times[k], if has_bit(result, k) { @due[k] } else { (old times)[k] })
+      and counts[k] == if has_bit(result, k) { counts_before[k] } else { (old counts)[k] }
+  }
+
+  if with_droughts != 1 { return 0 }
+
+  drying = masks.bitmask_x64(k => @due[k] < times[k])
+  for k in 0..width {
+    counts[k] = if @due[k] < times[k] { counts_before[k] } else { counts[k] }
+  }
+
+  for k in 0..width {
+    times[k] = if @due[k] < times[k] { @due[k] } else { times[k] }
+  }
+
+  drying
+}
+
 // Four masks of 16 bits take far fewer instructions than one of 64.
 inline fn lanes_at_least(values: Floats, limits: Floats) -> u64 {
   claim every k in 0..width { has_bit(result, k) == (values[k] >= limits[k]) }
@@ -511,7 +547,10 @@ inline fn lanes_at_least(values: Floats, limits: Floats) -> u64 {
   lanes
 }
 
-inline fn is_any_after(times: [F64; width], years: F64) -> Bool {
+// This is asked at every step, and is nearly always false. So the first pass folds the times into
+// the latest of each column, which is one vector, and only that is compared with `years`. Making a
+// mask of all 64 lanes each time slows a study by 2 or 3%. A masked lane's NaN is never the latest.
+inline fn is_any_after(times: Times, years: F64) -> Bool {
   proved require years > 0.0
   claim result == any k in 0..width { times[k] > years }
 
@@ -692,6 +731,8 @@ simd fn Lanes.finish_droughts(edit self, model: Model, drying: u64) {
   claim identical(@ponds.model, model) and @ponds.has_fresh_rates() and @has_due_times()
   claim every k in 0..width { @has_dried(old self, model, k, has_bit(drying, k)) }
 
+  // This works on no wide rows, so it has to ask for a version for AVX-512. That makes a study 6%
+  // quicker if every pond dries yearly.
   simd512.enable()
   var left = drying
   while left != 0 {

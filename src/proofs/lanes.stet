@@ -25,6 +25,11 @@ spec fn lane_time(model: Model, state: State) -> F64 {
   if lane_dries(model, state) { state.weather.due } else { lane_event_time(model, state) }
 }
 
+// The prover finds this far sooner by itself than among the lanes.
+proof fn stopped_clock_stays_stopped(clock: F64, wait: F64) {
+  claim if clock.is_nan() { (clock - wait).is_nan() }
+}
+
 proof fn quotient_is_negated(logarithm: F32, total: F32) {
   require -100.0 <= logarithm < 0.0, total >= 0.0
   claim -(logarithm / total) == -logarithm / total
@@ -240,6 +245,18 @@ spec fn is_chosen_right(
     and has_taken_event(model, state, newts, clock, pond, is_moving, is_drying)
 }
 
+// The count that an event leaves in its pond, and whether it's a move, in the lanes' arithmetic.
+spec fn lane_count(terms: Terms, death: F32, count: u32, fraction: F32) -> u32 {
+  birth = terms.birth_rate(to_float(count))
+  choice = fraction * (birth + death + terms.leaving)
+  if count == 0 { 0 } else if choice < birth { count +% 1 } else { count -% 1 }
+}
+
+spec fn lane_sets_out(terms: Terms, death: F32, count: u32, fraction: F32) -> Bool {
+  staying = terms.birth_rate(to_float(count)) + death
+  fraction * (staying + terms.leaving) >= staying
+}
+
 proof fn choice_is_right(
   model: Model,
   state: State,
@@ -253,12 +270,9 @@ proof fn choice_is_right(
   require 0 <= pond < state.newts.size, pond == state.source(model), count == state.newts[pond]
 
   spec terms = terms_in(model, pond)
-  spec birth = terms.birth_rate(to_float(count))
-  spec staying = birth + model.death
-  spec choice = state.numbers.picks.kind * (staying + terms.leaving)
 
-  require new_count == if count == 0 { 0 } else if choice < birth { count +% 1 } else { count -% 1 }
-  require is_moving == (choice >= staying)
+  require new_count == lane_count(terms, model.death, count, state.numbers.picks.kind)
+  require is_moving == lane_sets_out(terms, model.death, count, state.numbers.picks.kind)
 
   spec newts = state.newts.with_item_at(pond, new_count)
   claim new_count <= room_in(model, pond) and is_moving == state.sets_out(model)
@@ -267,6 +281,9 @@ proof fn choice_is_right(
     == if is_moving { arrived(model, newts, pond, state.numbers.picks.route) } else { newts }
 
   spec patch = model.patches[pond]
+  spec birth = terms.birth_rate(to_float(count))
+  spec staying = birth + model.death
+  spec choice = state.numbers.picks.kind * (staying + terms.leaving)
   prove count > 0
   prove identical(to_float(count), F32(Int(count)))
   prove identical(birth, patch.birth_rate(F32(Int(count))))
