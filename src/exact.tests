@@ -28,18 +28,18 @@ fn transitions(ponds: [Pond], species: Species, state: State) -> List<Transition
     }
   }
 
-  // The droughts that dry the ponds with one figure, but not those with the next figure down.
+  // The droughts that dry the ponds with one dryness, but not those with the next dryness down.
   var lower = 0.0
-  for figure in ponds.map(pond => pond.dries).sorted_by(figure => figure) {
-    if figure == lower { continue }
-    all.append(droughts(ponds, species, state, figure, (figure - lower) / 100.0))
-    lower = figure
+  for dryness in ponds.map(pond => pond.dryness).sorted_by(dryness => dryness) {
+    if dryness == lower { continue }
+    all.append(droughts(ponds, species, state, dryness, (dryness - lower) / 100.0))
+    lower = dryness
   }
 
   all
 }
 
-// All that can come of drying the ponds that have at least this figure, taken a newt at a time.
+// All that can come of drying the ponds that have at least this dryness, taken a newt at a time.
 fn droughts(
   ponds: [Pond],
   species: Species,
@@ -50,7 +50,7 @@ fn droughts(
   dying = F64(species.toll) / 100.0
   var rates = Map.of_pairs([(state, rate)])
   for i, pond in ponds {
-    if pond.dries < least { continue }
+    if pond.dryness < least { continue }
     for _ in 0..state[i] {
       var next = Map<State, F64>()
       for so_far, its_rate in rates {
@@ -74,7 +74,7 @@ fn changed(state: State, pond: Int, change: Int) -> State {
 pub fn chances(ponds: [Pond], species: Species, years: F64) -> Map<State, F64> {
   fastest_newt = species.birth + species.death + species.migration * F64(ponds.size)
   tick_rate =
-    F64(ponds.sum(pond => pond.capacity)) * fastest_newt + ponds.sum(pond => pond.dries) / 100.0
+    F64(ponds.sum(pond => pond.capacity)) * fastest_newt + ponds.sum(pond => pond.dryness) / 100.0
   var after_ticks = Map.of_pairs([(ponds.map(pond => Int(pond.newts)), 1.0)])
   var answer = Map<State, F64>(), ticks = 0, weight = (-tick_rate * years).exp(), covered = 0.0
   while covered < 1.0 - 1e-9 {
@@ -112,19 +112,19 @@ test "a newt that can't breed survives by the textbook's formula" {
 pub fn known_chances() -> List<(List<Pond>, Species, F64)> {
   still = Species { birth: 0.0, death: 0.0, migration: 0.0, range: 300.0 }
   lively = Species { birth: 1.0, death: 0.25, migration: 0.1, range: 300.0 }
-  home = Pond { name: "", x: 0.0, y: 0.0, capacity: 10, newts: 6, dries: 20.0 }
+  home = Pond { name: "", x: 0.0, y: 0.0, capacity: 10, newts: 6, dryness: 20.0 }
   site = Pond { ..home, x: 100.0, capacity: 8, newts: 0 }
-  far = Pond { ..site, x: 2000.0, dries: 0.0 }
+  far = Pond { ..site, x: 2000.0, dryness: 0.0 }
   [
     (
-      [Pond { ..home, newts: 1 }, Pond { ..site, newts: 1, dries: 5.0 }],
+      [Pond { ..home, newts: 1 }, Pond { ..site, newts: 1, dryness: 5.0 }],
       Species { ..still, toll: 100 },
       0.6065,
     ),
     ([Pond { ..home, newts: 3 }], still, 0.2173),
     ([home], lively, 0.2815),
     ([home, site], lively, 0.3239),
-    ([home, Pond { ..site, dries: 0.0 }], lively, 0.7217),
+    ([home, Pond { ..site, dryness: 0.0 }], lively, 0.7217),
     ([home, far], lively, 0.2821),
     ([Pond { ..home, newts: 4 }, Pond { ..far, newts: 2 }], lively, 0.9111),
   ]

@@ -260,7 +260,7 @@ fn Lanes.outcome(self, k: Int, model: Model) -> Outcome? {
     newts: List.filled_by(model.patches.size, pond => Int(@ponds.count(pond, k))),
     events: @steps - @first_step[k] - @droughts[k],
     droughts: @droughts[k],
-    last_event: @clock[k],
+    clock: @clock[k],
   }
 }
 
@@ -783,11 +783,11 @@ inline fn dry_ponds<count_bytes>(
     invariant identical(reach, rules.reach_before(model, after, pond))
 
     proof unfold rules.left_by(model, weather, pond, before[pond])
-    figure = model.dryness(pond)
-    if figure == 0.0 { continue }
+    dryness = model.dryness(pond)
+    if dryness == 0.0 { continue }
     count = weather.survivors(model, pond, ponds.count(pond, k))
     ponds.set_count(pond, k, u32(count))
-    if count > 0 and figure > reach { reach = figure }
+    if count > 0 and dryness > reach { reach = dryness }
   }
 
   reach

@@ -104,7 +104,7 @@ test "droughts give the plain version's runs in ponds of any size, and in many o
   (size, capacity) = (each(3, 37), each(32, 255, 1024, reserve.max_capacity))
   ponds = List.filled_by(size, i => reserve.Pond {
     ..pond(F64(i * 70), 0.0, capacity, capacity - i % 2),
-    dries: [100.0, 0.0, 45.0][i % 3],
+    dryness: [100.0, 0.0, 45.0][i % 3],
   })
 
   rate = 1.0 / F64(capacity)
@@ -116,11 +116,11 @@ test "droughts give the plain version's runs in ponds of any size, and in many o
 test "a drought comes at the same moment among a million newts as among ten" {
   species = Species { birth: 0.0, death: 0.0001, migration: 0.0, range: 1.0, toll: 100 }
   [few, many] = [10, 1_000_000].map(newts => {
-    lake = reserve.Pond { ..pond(0.0, 0.0, 1_000_000, newts), dries: 100.0 }
+    lake = reserve.Pond { ..pond(0.0, 0.0, 1_000_000, newts), dryness: 100.0 }
     simulate(Model([lake], species, 100.0), 8, 0, width)
   }) else panic("there are two reserves")
 
-  expect few.map(outcome => outcome.last_event) == many.map(outcome => outcome.last_event)
+  expect few.map(outcome => outcome.clock) == many.map(outcome => outcome.clock)
   expect many.all(outcome => outcome.droughts == 1 and not outcome.has_survived())
 }
 
@@ -133,7 +133,7 @@ test "droughts take no time once the ponds that dry are empty, however many year
 }
 
 test "a pond that has stood empty for ages dries as soon as a newt is in it" {
-  ponds = [pond(0.0, 0.0, 1, 1), reserve.Pond { ..pond(1e3, 0.0, 1, 0), dries: 0.01 }]
+  ponds = [pond(0.0, 0.0, 1, 1), reserve.Pond { ..pond(1e3, 0.0, 1, 0), dryness: 0.01 }]
   species = Species { birth: 0.0, death: 0.0, migration: 0.0001, range: 1.0, toll: 100 }
   for outcome in simulate(Model(ponds, species, 1e19), 10, 0, width) {
     expect outcome.newts == [0, 0] and outcome.events == 1 and outcome.droughts == 1
@@ -149,9 +149,9 @@ fn expect_drought_rules_kept(model: Model, before: [Int], after: [Int]) {
   for at, patch in model.patches {
     expect after[at] <= before[at]
     if after[at] == before[at] { continue }
-    expect patch.dries > 0.0
+    expect patch.dryness > 0.0
     for other, its in model.patches {
-      if model.toll == 100 and its.dries >= patch.dries { expect after[other] == 0 }
+      if model.toll == 100 and its.dryness >= patch.dryness { expect after[other] == 0 }
     }
   }
 }

@@ -108,7 +108,7 @@ FaultyVersion is Reference {
       :newts => outcome.newts[1] += 1
       :events => outcome.events += 1
       :droughts => outcome.droughts += 1
-      :clock => outcome.last_event = F64.from_bits(outcome.last_event.bits() + 1)
+      :clock => outcome.clock = F64.from_bits(outcome.clock.bits() + 1)
     }
 
     outcome

@@ -34,7 +34,7 @@ pub data Patch {
   place: Place,
   fertility: Fertility,  // a newt's birth rate for each free place in the pond
   leaving: Intensity,    // a newt's rate of setting out, for all other ponds together
-  dries: Dryness,
+  dryness: Dryness,
 } where newts <= capacity
 
 // A position, in units of the species' range. Map references are large, so only the difference
@@ -54,8 +54,8 @@ pub data Model {
 pub data Outcome {
   newts: List<Int>,  // in each pond
   events: Int,
-  droughts: Int,    // those that were drawn, which leaves out most that found only empty ponds
-  last_event: F64,  // or the last such drought, in years from the start
+  droughts: Int,  // those that were drawn, which leaves out most that found only empty ponds
+  clock: F64,     // the year of the last event or drawn drought
 }
 
 pub fn Outcome.has_survived(self) -> Bool { @newts.any(count => count > 0) }
@@ -67,7 +67,7 @@ pub fn Model.new(ponds: [Pond], species: Species, years: Years) -> Model {
   }
 
   claim result.toll == species.toll
-    and every at, patch in result.patches { patch.dries == ponds[at].dries }
+    and every at, patch in result.patches { patch.dryness == ponds[at].dryness }
 
   claim if species.death == 0.0 { result.death == 0.0 }
   claim if species.birth == 0.0 {
@@ -95,21 +95,21 @@ pub fn Model.new(ponds: [Pond], species: Species, years: Years) -> Model {
       place: places[from],
       fertility: F32(species.birth / F64(pond.capacity)),
       leaving,
-      dries: pond.dries,
+      dryness: pond.dryness,
     })
   }
 
   model
 }
 
-// How often a pond dries, in a century. Droughts that could kill no newt aren't simulated at all.
+// A pond's dryness, or 0 if droughts could kill no newt, so that they aren't simulated at all.
 pub inline fn Model.dryness(self, pond: Size) -> Dryness {
   require pond < @patches.size
 
-  if @toll == 0 { 0.0 } else { @patches[pond].dries }
+  if @toll == 0 { 0.0 } else { @patches[pond].dryness }
 }
 
-pub fn Model.has_droughts(self) -> Bool { @toll > 0 and @patches.any(patch => patch.dries > 0.0) }
+pub fn Model.has_droughts(self) -> Bool { @toll > 0 and @patches.any(patch => patch.dryness > 0.0) }
 
 // One newt's birth rate. Crowding lowers it in a straight line, to 0 in a full pond.
 pub inline fn Patch.birth_rate(self, newts: F32) -> F32 { @fertility * (F32(@capacity) - newts) }

@@ -66,7 +66,7 @@ pub fn run(model: Model, seed: u64, number: Int) -> Outcome {
   }
 
   proof rules.newts_are_accounted_for(model, start, events + droughts)
-  Outcome { newts, events, droughts, last_event: clock }
+  Outcome { newts, events, droughts, clock }
 }
 
 // A drought takes the place of an event, whose other three numbers go unused.

@@ -4,7 +4,7 @@ import ./samples { Sketch, newt, pond, trio }
 test "every run ends in time, with each pond between empty and full" (sketch: Sketch, seed: u64) {
   model = sketch.model()
   for outcome in simulate(model, seed, 0, 3) {
-    expect 0.0 <= outcome.last_event <= model.years
+    expect 0.0 <= outcome.clock <= model.years
     for i, patch in model.patches { expect 0 <= outcome.newts[i] <= patch.capacity }
   }
 }

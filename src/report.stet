@@ -33,8 +33,8 @@ fn heading(reserve: Reserve, findings: [Finding], settings: Settings) -> Text {
 
 // It's empty if droughts play no part in the study.
 fn drought_line(reserve: Reserve, toll: Toll) -> Text {
-  ponds = reserve.ponds.count(pond => pond.dries > 0.0)
-  sites = reserve.sites.count(site => site.dries > 0.0)
+  ponds = reserve.ponds.count(pond => pond.dryness > 0.0)
+  sites = reserve.sites.count(site => site.dryness > 0.0)
   if toll == 0 or ponds + sites == 0 { return "" }
 
   "Droughts dry {ponds} of {reserve.ponds.size} ponds and {sites} of {reserve.sites.size} sites, "

@@ -9,7 +9,7 @@ pub type Newts = Int where 0 <= it <= max_capacity
 // A position on a flat map, in meters. The range leaves room for any grid on Earth.
 pub type Coordinate = F64 where -1e9 <= it <= 1e9, "must be within a billion meters of 0"
 
-// How many times a pond dries out in an average century.
+// How many times a pond dries out in an average century. The file gives it in the column `dries`.
 pub type Dryness = F64 where it == 0.0 or 0.01 <= it <= 100.0, "must be 0, or from 0.01 to 100"
 
 pub data Pond {
@@ -18,7 +18,7 @@ pub data Pond {
   y: Coordinate,
   capacity: Capacity,
   newts: Newts,
-  dries: Dryness = 0.0,
+  dryness: Dryness = 0.0,
 } where newts <= capacity
 
 // Each site is the empty pond that digging there would make.

@@ -83,7 +83,7 @@ fn read_rows(text: Str) -> Reserve {
       y: row.y,
       capacity: row.capacity,
       newts: row.newts else 0,
-      dries: row.dries else 0.0,
+      dryness: row.dries else 0.0,
     }
 
     match row.kind {

@@ -80,7 +80,7 @@ fn with_dries(cell: Str) -> Text {
 }
 
 test "ponds and sites may dry never, or from 0.01 to 100 times a century" {
-  (cell, dries) = each(
+  (cell, dryness) = each(
     ("", 0.0),
     (" ", 0.0),
     ("0", 0.0),
@@ -90,7 +90,7 @@ test "ponds and sites may dry never, or from 0.01 to 100 times a century" {
     ("100", 100.0),
   )
   reserve = parse(with_dries(cell))
-  expect reserve.ponds[0].dries == dries and reserve.sites[0].dries == dries
+  expect reserve.ponds[0].dryness == dryness and reserve.sites[0].dryness == dryness
 }
 
 test "a dries that isn't 0 or from 0.01 to 100 is refused, with its column and its line" {
@@ -139,7 +139,7 @@ fn expect_no_drought_lost(headings: [Heading]) {
   names = headings.map(heading => ",\"{spell(heading)}\"").join("")
   cells = ",20".repeat(headings.size)
   text = "{header.trim()}{names}\npond,Mill,0,0,10,4{cells}\nsite,Ash,0,0,5,{cells}\n"
-  found = "dries {parse(text).ponds[0].dries}" catch e { e.message }
+  found = "dries {parse(text).ponds[0].dryness}" catch e { e.message }
 
   if headings.any(heading => is_word_amid(heading, [:space, :tab])) {
     alike =

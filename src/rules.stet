@@ -142,7 +142,7 @@ pub spec fn left_by(model: Model, weather: Weather, pond: Int, count: Int) -> In
   require 0 <= pond < model.patches.size, 0 <= count <= model.patches[pond].capacity
   claim 0 <= result <= count
 
-  if not weather.dries(model.dryness(pond)) { return count }
+  if not weather.would_dry(model.dryness(pond)) { return count }
   weather.after_toll(model.toll, pond, count)
 }
 
@@ -164,8 +164,8 @@ pub spec fn is_fair_drought(model: Model, weather: Weather, before: [Int], after
     and every pond, patch in model.patches {
       after[pond] <= before[pond]
         and if after[pond] < before[pond] {
-          patch.dries > 0.0 and model.toll > 0 and every other, its in model.patches {
-            if its.dries >= patch.dries {
+          patch.dryness > 0.0 and model.toll > 0 and every other, its in model.patches {
+            if its.dryness >= patch.dryness {
               after[other] == weather.after_toll(model.toll, other, before[other])
             }
           }
@@ -173,7 +173,7 @@ pub spec fn is_fair_drought(model: Model, weather: Weather, before: [Int], after
     }
 }
 
-// The largest figure among the ponds before `end` that have newts.
+// The largest dryness among the ponds before `end` that have newts.
 pub spec fn reach_before(model: Model, newts: [Int], end: Int) -> Dryness {
   if end <= 0 or end > model.patches.size or end > newts.size { return 0.0 }
   earlier = reach_before(model, newts, end - 1)
@@ -195,8 +195,8 @@ pub spec fn weather_for_move(
   opaque
 
   if from < 0 or from >= model.patches.size { return weather }
-  figure = model.dryness(destination(model, from, bits))
-  if figure > weather.reach { weather.redrawn(figure, now) } else { weather }
+  dryness = model.dryness(destination(model, from, bits))
+  if dryness > weather.reach { weather.redrawn(dryness, now) } else { weather }
 }
 
 pub spec fn State.total_rate(self, model: Model) -> F32 {
@@ -298,7 +298,7 @@ pub spec fn State.matches(self, outcome: Outcome) -> Bool {
   @newts == outcome.newts
     and @events == outcome.events
     and @droughts == outcome.droughts
-    and identical(@clock, outcome.last_event)
+    and identical(@clock, outcome.clock)
 }
 
 // This is how the run with this stream ends.
@@ -318,7 +318,7 @@ pub spec fn accounts_for_newts(model: Model, newts: [Int]) -> Bool {
 pub proof fn no_drought_is_left_out(model: Model, stream: Stream, steps: Int) {
   spec state = state_after(model, stream, steps)
   claim every pond, count in state.newts {
-    if count > 0 and model.toll > 0 { model.patches[pond].dries <= state.weather.reach }
+    if count > 0 and model.toll > 0 { model.patches[pond].dryness <= state.weather.reach }
   }
 
   if steps > 0 {
@@ -330,7 +330,7 @@ pub proof fn no_drought_is_left_out(model: Model, stream: Stream, steps: Int) {
 
 // If nothing dries, or the toll is 0, every step is an event.
 pub proof fn calm_runs_have_no_droughts(model: Model, stream: Stream, steps: Int) {
-  require model.toll == 0 or every patch in model.patches { patch.dries == 0.0 }
+  require model.toll == 0 or every patch in model.patches { patch.dryness == 0.0 }
 
   spec state = state_after(model, stream, steps)
   claim state.droughts == 0 and identical(state.weather, Weather.calm())

@@ -17,7 +17,7 @@ pub fn trio() -> List<Pond> {
 // The same ponds. The one that starts empty dries most often, and the last never does.
 pub fn shallow_trio() -> List<Pond> {
   ponds = trio()
-  [Pond { ..ponds[0], dries: 40.0 }, Pond { ..ponds[1], dries: 100.0 }, ponds[2]]
+  [Pond { ..ponds[0], dryness: 40.0 }, Pond { ..ponds[1], dryness: 100.0 }, ponds[2]]
 }
 
 // A generated reserve is kept small so that its runs are short, and close-knit so that newts move.
@@ -40,7 +40,7 @@ table Level | rate: model.Rate {
   high      | 1.7
 }
 
-table Depth | dries: Dryness {
+table Depth | dryness: Dryness {
   deep      | 0.0
   middling  | 35.0
   shallow   | 100.0
@@ -55,7 +55,7 @@ table Harshness | toll: toll.Toll {
 pub fn Sketch.model(self) -> Model {
   ponds = @ponds.map(p => Pond {
     ..pond(F64(p.x), F64(p.y), max(p.newts + p.room, 1), p.newts),
-    dries: p.depth.dries,
+    dryness: p.depth.dryness,
   })
 
   species = Species {

@@ -71,7 +71,7 @@ test "with droughts, an interval holds each chance that's known" {
 test "stocking a deep site that's far away gives the chance that's known" {
   (stock, chance) = each((0, 0.2821), (2, 0.9111))
   reserve = Reserve {
-    ponds: [Pond { ..pond(0.0, 0.0, 10, 6), dries: 20.0 }],
+    ponds: [Pond { ..pond(0.0, 0.0, 10, 6), dryness: 20.0 }],
     sites: [pond(2000.0, 0.0, 8, 0)],
   }
 

@@ -3,12 +3,12 @@
 // Droughts have a clock and random numbers of their own. So they never compete with the newts'
 // events for a random choice's steps, and a run without them draws just what it would have drawn.
 //
-// A drought has a severity, and dries every pond whose figure is above that. Severities are spread
+// A drought has a severity, and dries every pond whose dryness is above that. Severities are spread
 // evenly from 0 up, with one drought a century in each unit, so a pond with 20 dries 20 times a
 // century, whatever other ponds there are.
 //
 // A drought that dries only empty ponds changes nothing, so severities are drawn only up to a
-// reach, which is at least the figure of every pond that has newts. A wait has no memory, so
+// reach, which is at least the dryness of every pond that has newts. A wait has no memory, so
 // drawing it again whenever the reach is set gives the same chances as drawing every drought.
 import random { Rng }
 import ./model { Model }
@@ -54,7 +54,7 @@ pub fn Weather.new(model: Model, stream: Stream) -> Weather {
   Weather { rng: random.new((u64(stream.a) << 32) | u64(stream.b)) }.redrawn(reach, 0.0)
 }
 
-// Draws the first drought after `now` that would dry a pond with the figure `reach`.
+// Draws the first drought after `now` that would dry a pond with the dryness `reach`.
 pub inline fn Weather.redrawn(self, reach: Dryness, now: F64) -> Weather {
   claim never panics
   claim terminates
@@ -70,14 +70,14 @@ pub inline fn Weather.redrawn(self, reach: Dryness, now: F64) -> Weather {
   Weather { due: now + wait, reach, severity, seed, rng }
 }
 
-// Whether the drought that's due dries a pond with this figure.
-pub inline fn Weather.dries(self, figure: Dryness) -> Bool { figure > @severity }
+// Whether the drought that's due dries a pond with this dryness.
+pub inline fn Weather.would_dry(self, dryness: Dryness) -> Bool { dryness > @severity }
 
 // How many of a pond's newts are left after the drought that's due.
 pub inline fn Weather.survivors(self, model: Model, pond: Size, count: Newts) -> Newts {
   require pond < model.patches.size
 
-  if @dries(model.dryness(pond)) { @after_toll(model.toll, pond, count) } else { count }
+  if @would_dry(model.dryness(pond)) { @after_toll(model.toll, pond, count) } else { count }
 }
 
 // How many are left if the pond dries.

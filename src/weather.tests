@@ -2,8 +2,8 @@ import ./reserve { Pond }
 import ./samples { newt, pond }
 
 // A row of ponds that dry this often, each with this many newts.
-fn row(figures: [Dryness], newts: Newts) -> Model {
-  Model(figures.map(dries => Pond { ..pond(0.0, 0.0, 50, newts), dries }), newt, 1.0)
+fn row(drynesses: [Dryness], newts: Newts) -> Model {
+  Model(drynesses.map(dryness => Pond { ..pond(0.0, 0.0, 50, newts), dryness }), newt, 1.0)
 }
 
 // The droughts of some centuries, for a reach that stays as it starts.
@@ -23,16 +23,19 @@ fn is_about(count: Int, mean: F64) -> Bool { F64(count).is_near(mean, 4.0 * mean
 test "ponds with 20 and 5 dry together 5 times a century, and the first alone 15 times" {
   site = each(0.0, 0.01, 10.0, 100.0)
   all = droughts(row([20.0, 5.0, site], 1), 1000)
-  expect is_about(all.count(weather => weather.dries(20.0) and weather.dries(5.0)), 5000.0)
-  expect is_about(all.count(weather => weather.dries(20.0) and not weather.dries(5.0)), 15_000.0)
-  expect all.all(weather => weather.dries(20.0) or not weather.dries(5.0))
-  expect not all.any(weather => weather.dries(0.0))
+  expect is_about(all.count(weather => weather.would_dry(20.0) and weather.would_dry(5.0)), 5000.0)
+  expect is_about(
+    all.count(weather => weather.would_dry(20.0) and not weather.would_dry(5.0)),
+    15_000.0,
+  )
+  expect all.all(weather => weather.would_dry(20.0) or not weather.would_dry(5.0))
+  expect not all.any(weather => weather.would_dry(0.0))
 }
 
 test "the deepest pond that dries does so as often beside the shallowest" {
   var weather = Weather(row([0.01, 100.0], 1), Stream(2, 0)), count = 0
   while weather.due < 1e6 {
-    count += Int(weather.dries(0.01))
+    count += Int(weather.would_dry(0.01))
     weather = weather.redrawn(weather.reach, weather.due)
   }
 
