@@ -1,5 +1,7 @@
-// The rates of births, deaths and moves. The plain and the vector simulation both take their
-// arithmetic from here, so that they round alike.
+// A reserve as the simulation sees it, with the rates of births, deaths and moves.
+//
+// Both versions use `move_rate`. The lanes work out births and waits in their own way, which is
+// proved to round as `birth_rate` and the rules do.
 import ./reserve { Capacity, Dryness, Newts, Pond }
 import ./toll { Toll }
 
@@ -120,9 +122,4 @@ pub inline fn Model.move_rate(self, from: Place, to: Place) -> F32 {
   north = F32(to.y - from.y)
   distance_squared = east * east + north * north
   @migration / (1.0 + distance_squared * distance_squared)
-}
-
-// The years until the next event. It's infinite if nothing can happen, as when no newts are left.
-pub inline fn waiting_time(total_rate: F32, fraction: F32) -> F64 {
-  F64(-fraction.ln() / total_rate)
 }

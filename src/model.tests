@@ -32,10 +32,6 @@ test "the farthest ponds still have a rate, and a tiny one" {
   expect 5e-39 < Model(corners, Species { ..newt, range: 1.0 }, 1.0).patches[0].leaving < 6e-39
 }
 
-test "the wait is endless when nothing can happen" {
-  expect waiting_time(0.0, each(F32(6e-8), 0.5, 0.999_999_94)) == F64.infinity()
-}
-
 // Two ponds that are a short walk apart, anywhere on the map.
 data Neighbors { x: Inland, y: Inland, east: i8, north: i8 }
 type Inland = Int where -999_999_000 <= it <= 999_999_000

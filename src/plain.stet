@@ -1,5 +1,6 @@
-// Gillespie's direct method, one run at a time. This says what a run is.
-import ./model { Model, Outcome, Patch, waiting_time }
+// Gillespie's direct method, one run at a time. The lanes are compared with this, and both are
+// proved to follow rules.stet, which says what a run is.
+import ./model { Model, Outcome, Patch }
 import ./reserve { Dryness }
 import ./rules { State, fits }
 import ./stream { Stream }
@@ -68,6 +69,9 @@ pub fn run(model: Model, seed: u64, number: Int) -> Outcome {
   proof rules.newts_are_accounted_for(model, start, events + droughts)
   Outcome { newts, events, droughts, clock }
 }
+
+// The years until the next event. It's infinite if nothing can happen, as when no newts are left.
+inline fn waiting_time(total_rate: F32, fraction: F32) -> F64 { F64(-fraction.ln() / total_rate) }
 
 // A drought takes the place of an event, whose other three numbers go unused.
 fn skip_event(edit stream: Stream) {

@@ -26,3 +26,7 @@ test "with no deaths, a pond fills and one that's cut off stays empty" (seed: u6
   [outcome] = simulate(model, seed, 0, 1) else panic("one run was asked for")
   expect outcome.newts == [5, 0] and outcome.events == 4 and outcome.has_survived()
 }
+
+test "the wait is endless when nothing can happen" {
+  expect waiting_time(0.0, each(F32(6e-8), 0.5, 0.999_999_94)) == F64.infinity()
+}

@@ -40,7 +40,6 @@ pub inline fn Stream.next(edit self) -> u32 {
 // Returns the middle of one of 2^23 equal steps. It's never 0, whose logarithm is infinite, nor 1,
 // which would be a wait of no time.
 pub inline fn to_fraction(bits: u32) -> F32 {
-  claim 0.0 < result < 1.0
   claim 5.9e-8 <= result <= 0.999_999_94
 
   // This makes a step from 1 up to 2, and takes away half a step less than 1, which is exact.

@@ -1,6 +1,7 @@
 #!/bin/sh
 # Has the built program compare each of its runs with the plain version's. The tests in src/ run
-# vector code a lane at a time, so only this tries the processor's own instructions.
+# vector code a lane at a time, so it takes a script to try the processor's own instructions. This
+# one does that without droughts or stocking, which have scripts of their own.
 set -eu
 reserve="$(dirname "$0")/../examples/fenwick.csv"
 
