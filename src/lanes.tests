@@ -5,8 +5,8 @@ import ./samples { Sketch, newt, pond, shallow_trio, trio }
 
 type Count = Int where 0 <= it <= 3 * width
 
-// Collects the runs in order, and compares each with the plain version's.
-fn simulate(model: Model, seed: u64, first: Size, count: Size) -> List<Outcome> {
+// Returns the runs in order. Each has to be passed on just once, and to equal the plain version's.
+fn checked_runs(model: Model, seed: u64, first: Size, count: Size) -> List<Outcome> {
   var outcomes: List<Outcome?> = List.filled(count, none)
   each_run(model, seed, first, count, (number, outcome) => {
     expect outcomes[number - first] is none and outcome == plain.run(model, seed, number)
@@ -23,8 +23,7 @@ test "any small reserve gives the plain version's runs" (
   first: u32,
   count: Count,
 ) {
-  model = sketch.model()
-  expect simulate(model, seed, first, count) == plain.simulate(model, seed, first, count)
+  _ = checked_runs(sketch.model(), seed, first, count)
 }
 
 test "any model that the types allow gives the plain version's runs" (
@@ -39,14 +38,13 @@ test "any model that the types allow gives the plain version's runs" (
   })
 
   model = Model { ..drawn, years: min(drawn.years, 50.0 / (fastest.max() else 0.0).abs()) }
-  expect simulate(model, seed, first, 3) == plain.simulate(model, seed, first, 3)
+  _ = checked_runs(model, seed, first, 3)
 }
 
 test "runs that die out early and runs that last can share a vector" {
   model = Model(each(trio(), shallow_trio()), newt, 6.0)
   count = each(1, width - 1, width, width + 1, 5 * width + 3)
-  outcomes = simulate(model, 7, 0, count)
-  expect outcomes == plain.simulate(model, 7, 0, count)
+  outcomes = checked_runs(model, 7, 0, count)
   if count > 1 {
     expect 0 < outcomes.count(outcome => outcome.has_survived()) < count
   }
@@ -54,19 +52,18 @@ test "runs that die out early and runs that last can share a vector" {
 
 test "a run doesn't depend on its lane or its neighbors" {
   model = Model(each(trio(), shallow_trio()), newt, 6.0)
-  expect simulate(model, 7, 5, 2 * width) == simulate(model, 7, 0, 2 * width + 5)[5..]
+  expect checked_runs(model, 7, 5, 2 * width) == checked_runs(model, 7, 0, 2 * width + 5)[5..]
 }
 
 test "runs are numbered on from the largest first number" {
   model = Model(trio(), newt, 1.0)
-  expect simulate(model, 7, 1 << 56, 3) == plain.simulate(model, 7, 1 << 56, 3)
+  _ = checked_runs(model, 7, 1 << 56, 3)
 }
 
 test "the largest ponds are counted to the newt" {
   most = reserve.max_capacity
   model = Model([pond(0.0, 0.0, most, most), pond(9.0, 0.0, most, most - 1)], newt, 2e-6)
-  outcomes = simulate(model, 1, 0, width)
-  expect outcomes == plain.simulate(model, 1, 0, width)
+  outcomes = checked_runs(model, 1, 0, width)
   expect outcomes.all(outcome => outcome.events > 20)
 }
 
@@ -74,21 +71,21 @@ test "counts are right on both sides of the most that a byte holds" {
   capacity = each(255, 256, 257, 65_536)
   ponds = [pond(0.0, 0.0, 3, 1), pond(9.0, 0.0, capacity, capacity - 1), pond(0.0, 9.0, 200, 200)]
   model = Model(ponds, Species { ..newt, birth: 9.0, death: 0.002 }, 30.0 / F64(capacity))
-  expect simulate(model, 2, 0, width) == plain.simulate(model, 2, 0, width)
+  _ = checked_runs(model, 2, 0, width)
 }
 
 test "any number of ponds gives the plain version's runs" {
   size = each(4, 5, 32, 33, 70)
   ponds = List.filled_by(size, i => pond(F64(i % 8 * 70), F64(i * 9), 1 + i % 5, i % 2))
   model = Model(ponds, newt, 1.0)
-  expect simulate(model, 3, 0, width + 9) == plain.simulate(model, 3, 0, width + 9)
+  _ = checked_runs(model, 3, 0, width + 9)
 }
 
 test "rates that are losing digits still give the plain version's runs, given time enough" {
   rate = each(3e-45, 1e-41, 1e-38, 1e-30, 1e-20)
   ponds = each(trio(), shallow_trio()) + [pond(9.0, 9.0, 2, 0)]
   model = Model(ponds, Species { ..newt, birth: 0.0, death: rate, migration: rate }, 1e300)
-  expect simulate(model, 4, 0, 500) == plain.simulate(model, 4, 0, 500)
+  _ = checked_runs(model, 4, 0, 500)
 }
 
 test "an empty pond isn't chosen when the target rounds up to the total" {
@@ -96,8 +93,8 @@ test "an empty pond isn't chosen when the target rounds up to the total" {
   number = 6_438_278
   species = Species { ..newt, birth: 0.0, death: 1e-41, migration: 0.0 }
   model = Model([pond(0.0, 0.0, 1, 1), pond(9.0, 0.0, 1, 0)], species, 1e300)
-  [outcome] = simulate(model, 4, number, 1) else panic("one run was asked for")
-  expect outcome.events == 1 and outcome == plain.run(model, 4, number)
+  [outcome] = checked_runs(model, 4, number, 1) else panic("one run was asked for")
+  expect outcome.events == 1
 }
 
 test "droughts give the plain version's runs in ponds of any size, and in many of them" {
@@ -109,7 +106,7 @@ test "droughts give the plain version's runs in ponds of any size, and in many o
 
   rate = 1.0 / F64(capacity)
   species = Species { birth: rate, death: rate, migration: rate, range: 100.0, toll: 30 }
-  outcomes = simulate(Model(ponds, species, 3.0), 6, 0, 9)
+  outcomes = checked_runs(Model(ponds, species, 3.0), 6, 0, 9)
   expect outcomes.any(outcome => outcome.droughts > 1 and outcome.events > 1)
 }
 
@@ -117,7 +114,7 @@ test "a drought comes at the same moment among a million newts as among ten" {
   species = Species { birth: 0.0, death: 0.0001, migration: 0.0, range: 1.0, toll: 100 }
   [few, many] = [10, 1_000_000].map(newts => {
     lake = reserve.Pond { ..pond(0.0, 0.0, 1_000_000, newts), dryness: 100.0 }
-    simulate(Model([lake], species, 100.0), 8, 0, width)
+    checked_runs(Model([lake], species, 100.0), 8, 0, width)
   }) else panic("there are two reserves")
 
   expect few.map(outcome => outcome.clock) == many.map(outcome => outcome.clock)
@@ -127,7 +124,7 @@ test "a drought comes at the same moment among a million newts as among ten" {
 test "droughts take no time once the ponds that dry are empty, however many years are left" {
   years = each(1e12, 1e300)
   species = Species { birth: 0.0, death: 0.0, migration: 0.0, range: 1.0, toll: 100 }
-  for outcome in simulate(Model(shallow_trio(), species, years), 9, 0, width) {
+  for outcome in checked_runs(Model(shallow_trio(), species, years), 9, 0, width) {
     expect outcome.newts == [0, 0, 1] and outcome.events == 0 and outcome.droughts == 1
   }
 }
@@ -135,7 +132,7 @@ test "droughts take no time once the ponds that dry are empty, however many year
 test "a pond that has stood empty for ages dries as soon as a newt is in it" {
   ponds = [pond(0.0, 0.0, 1, 1), reserve.Pond { ..pond(1e3, 0.0, 1, 0), dryness: 0.01 }]
   species = Species { birth: 0.0, death: 0.0, migration: 0.0001, range: 1.0, toll: 100 }
-  for outcome in simulate(Model(ponds, species, 1e19), 10, 0, width) {
+  for outcome in checked_runs(Model(ponds, species, 1e19), 10, 0, width) {
     expect outcome.newts == [0, 0] and outcome.events == 1 and outcome.droughts == 1
   }
 }
@@ -223,7 +220,7 @@ test "runs end in each state as often as the exact equations say" {
   species = Species { ..newt, toll: 60 }
   runs = 20_000
   var seen = Map<exact.State, Int>()
-  for outcome in simulate(Model(ponds, species, years), 11, 0, runs) {
+  for outcome in checked_runs(Model(ponds, species, years), 11, 0, runs) {
     seen.increment(outcome.newts)
   }
 

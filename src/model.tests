@@ -1,35 +1,34 @@
-const newt = Species { birth: 2.0, death: 0.5, migration: 0.34, range: 100.0 }
+import ./samples { newt, pond }
 
-fn pond_at(x: reserve.Coordinate, y: reserve.Coordinate) -> Pond {
-  Pond { name: "", x, y, capacity: 8, newts: 3 }
-}
+// A half and a seventeenth of this rate are both round numbers.
+const wanderer = Species { ..newt, migration: 0.34 }
 
 fn leaving_rates(ponds: [Pond]) -> List<Text> {
-  Model(ponds, newt, 1.0).patches.map(patch => patch.leaving.to_fixed(4))
+  Model(ponds, wanderer, 1.0).patches.map(patch => patch.leaving.to_fixed(4))
 }
 
 test "births fall in a straight line as a pond fills" {
-  patch = Model([pond_at(0.0, 0.0)], newt, 1.0).patches[0]
+  patch = Model([pond(0.0, 0.0, 8, 3)], Species { ..newt, birth: 2.0 }, 1.0).patches[0]
   expect [0, 2, 4, 8].map(newts => patch.birth_rate(F32(newts))) == [2.0, 1.5, 1.0, 0.0]
 }
 
 test "migration is halved at the range, and is a seventeenth at twice that" {
-  home = pond_at(0.0, 0.0)
+  home = pond(0.0, 0.0, 8, 3)
   expect leaving_rates([home]) == ["0.0000"]
   expect leaving_rates([home, home]) == ["0.3400", "0.3400"]
-  expect leaving_rates([home, pond_at(-60.0, 80.0)]) == ["0.1700", "0.1700"]
-  expect leaving_rates([home, pond_at(100.0, 0.0), pond_at(200.0, 0.0)])
+  expect leaving_rates([home, pond(-60.0, 80.0, 8, 3)]) == ["0.1700", "0.1700"]
+  expect leaving_rates([home, pond(100.0, 0.0, 8, 3), pond(200.0, 0.0, 8, 3)])
     == ["0.1900", "0.3400", "0.1900"]
 }
 
 test "large map references lose no accuracy" {
-  expect leaving_rates([pond_at(999_999_801.0, -9e8), pond_at(999_999_901.0, -9e8)])
+  expect leaving_rates([pond(999_999_801.0, -9e8, 8, 3), pond(999_999_901.0, -9e8, 8, 3)])
     == ["0.1700", "0.1700"]
 }
 
 test "the farthest ponds still have a rate, and a tiny one" {
-  corners = [pond_at(-1e9, -1e9), pond_at(1e9, 1e9)]
-  expect 5e-39 < Model(corners, Species { ..newt, range: 1.0 }, 1.0).patches[0].leaving < 6e-39
+  corners = [pond(-1e9, -1e9, 8, 3), pond(1e9, 1e9, 8, 3)]
+  expect 5e-39 < Model(corners, Species { ..wanderer, range: 1.0 }, 1.0).patches[0].leaving < 6e-39
 }
 
 // Two ponds that are a short walk apart, anywhere on the map.
@@ -44,16 +43,16 @@ test "newts move at README.md's rate, wherever the ponds are and whatever their 
   var ponds = List<Pond>()
   for pair in map {
     (x, y) = (F64(pair.x), F64(pair.y))
-    ponds.extend([pond_at(x, y), pond_at(x + F64(pair.east), y + F64(pair.north))])
+    ponds.extend([pond(x, y, 8, 3), pond(x + F64(pair.east), y + F64(pair.north), 8, 3)])
   }
 
-  model = Model(ponds, Species { ..newt, range }, 1.0)
+  model = Model(ponds, Species { ..wanderer, range }, 1.0)
   for from, patch in model.patches {
     var leaving = 0.0
     for to, other in model.patches {
       if to == from { continue }
       distance = (ponds[from].x - ponds[to].x).hypot(ponds[from].y - ponds[to].y)
-      rate = newt.migration / (1.0 + (distance / range).powi(4))
+      rate = wanderer.migration / (1.0 + (distance / range).powi(4))
       expect F64(model.move_rate(patch.place, other.place)).is_near(rate, rate * 1e-5)
       leaving += rate
     }
