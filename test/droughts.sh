@@ -1,15 +1,13 @@
 #!/bin/sh
 # Tries droughts in the built program, with the processor's own instructions and the largest ponds.
 set -eu
+. "$(dirname "$0")/one_core.sh"
 examples="$(dirname "$0")/../examples"
 heath="$examples/heath.csv"
 
 # Every run matches the plain version's, and one core gives the same report as all of them.
 "$PROGRAM" "$heath" --check > report
-if command -v taskset > /dev/null; then
-  core=$(taskset -cp $$ | sed 's/.*: //; s/[,-].*//')
-  taskset -c "$core" "$PROGRAM" "$heath" | diff report -
-fi
+expect_same_on_one_core report "$heath"
 
 # With a toll of 0, the column might as well not be there.
 awk 'NR == 1 { print $0 ",dries"; next } { print $0 "," NR * 4 }' "$examples/fenwick.csv" > dry.csv

@@ -11,7 +11,7 @@ write_grid() {
   }' > grid.csv
 }
 
-expect_options() {
+expect_ranked_in_time() {
   sites=$1 dig=$2 options=$3
   write_grid "$sites"
 
@@ -24,9 +24,9 @@ expect_options() {
   test "$(grep -c '|$' report)" = "$options"
 }
 
-expect_options 100000 1 100001
-expect_options 450 2 101476
-expect_options 1000 2 500501
+expect_ranked_in_time 100000 1 100001
+expect_ranked_in_time 450 2 101476
+expect_ranked_in_time 1000 2 500501
 
 # Listing these pairs would take gigabytes.
 write_grid 5000

@@ -16,7 +16,7 @@ study() {
     "$@" > report
 }
 
-expect_options() {
+expect_surviving_and_lost() {
   surviving=$1 lost=$2
   shift 2
   study "$@"
@@ -24,12 +24,12 @@ expect_options() {
   test "$(grep -c ' 0\.0 (0\.0 to ' report)" = "$lost"
 }
 
-expect_options 3 0 --stock 16777215
-expect_options 1 2 --stock 16777216
+expect_surviving_and_lost 3 0 --stock 16777215
+expect_surviving_and_lost 1 2 --stock 16777216
 grep -qx 'Each new pond is stocked with 16,777,216 newts from Lake' report
 
-expect_options 4 0 --stock 8388607 --dig 2
-expect_options 3 1 --stock 8388608 --dig 2
+expect_surviving_and_lost 4 0 --stock 8388607 --dig 2
+expect_surviving_and_lost 3 1 --stock 8388608 --dig 2
 
 # With one more each, the pair would take more than the lake has.
 code=0
