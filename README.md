@@ -1,8 +1,12 @@
 # newts
 
-Ranks possible new ponds by how much they improve a rare newt's chances of survival. It simulates a
-thousand futures of births, deaths, migrations and droughts for each option, and counts how often
-any newts are left.
+This command is for a warden who has money for a pond or two, and wants to know where digging would
+help a rare newt most. It reads a list of ponds and possible sites, simulates a thousand futures of
+births, deaths, migrations and droughts for each option, and ranks the options by how often any
+newts are left.
+
+## Ranking a reserve
+Build the program, and run it on Fenwick, an invented reserve with ten ponds and a dozen sites:
 
     stet build -o tmp/newts
     tmp/newts examples/fenwick.csv
@@ -37,25 +41,16 @@ Too close to call: 5 options could be the best. Try a larger --runs.
 - **Could be** is the range of ranks that endless runs might give the option, at about 95%
   confidence, allowing for how many options it's compared with.
 
-Among many options, the top row is flattered, since it's there partly by luck. With 200 sites that
-were all useless, its interval was above the true chance for 99 of 100 seeds, and its gain is
-flattered in the same way. "Could be" and the verdict on the last line allow for that, so go by
-them.
+Go by "Could be" and the verdict on the last line. Among many options, the top row's survival and
+gain are flattered, since it's there partly by luck. With 200 sites that were all useless, its
+interval was above the true chance for 99 of 100 seeds. More runs tell close options apart, though
+the verdict suggests them even when the options are truly equal.
 
 The intervals cover the luck of the runs, and not any error in the model or its rates. The default
-rates are invented, so use your own. `--runs` must be at least 10. `--help` lists every setting.
+rates are invented, so use your own.
 
-    tmp/newts examples/fenwick.csv --dig 2         # rank every pair of sites too
-    tmp/newts examples/fenwick.csv --runs 20000    # tell close options apart
-    tmp/newts examples/fenwick.csv --years 50 --birth 0.9 --death 0.7 --migration 0.2 --range 500
-
-`--dig 2` allows at most 1,000 sites, whose half a million pairs take about 400 MB. With more, it's
-refused as a bad setting. `--dig 1` has no such limit.
-
-## The reserve
-A CSV file lists the ponds, and the sites where one could be dug. `x` and `y` are in meters, not
-degrees, and `capacity` is the most newts that a pond can hold. An optional column, `dries`, is
-described under "Droughts". Other columns are ignored.
+## Your own reserve
+List the ponds, and the sites where one could be dug, in a CSV file like this one:
 
 ```csv
 kind,name,x,y,capacity,newts
@@ -63,30 +58,19 @@ pond,Mill Pond,200,300,44,18
 site,Long Meadow,360,380,32,
 ```
 
-If no column is headed `dries`, in lower case and with at most spaces or tabs around it, a reserve
-is refused for having that word in any other heading, in capitals or not. That catches `Dries`,
-`dries_per_century`, and `dries` followed by a no-break space or a line break. The word doesn't
-count with a letter beside it, so `sundries` is ignored. But so are `DriesPerCentury`, a misspelling
-and another word such as `droughts`, so look for the report's line about droughts. Beside a real
-`dries` column, a heading such as `Dries (source)` is ignored too.
+`x` and `y` are in meters, `capacity` is the most newts that a pond can hold, and `newts` is how
+many it has now. An optional column, `dries`, is described under "Droughts". The columns can come in
+any order, and others are ignored. "Mistakes in the file" says which slips are caught.
 
-A lone `"`, such as a ditto mark, opens a quoted cell that takes in every line up to the next one.
-So a reserve is refused if a line that starts inside a quoted cell looks like a row: split at every
-comma, it has at least as many cells as the header, with `pond` or `site` under `kind`, spaces
-aside. The message gives the first such line. Other notes of several lines are allowed, and so is a
-ditto mark that's written `""""`, as a spreadsheet saves it. The rule has limits both ways:
-- A row can still be lost inside a quoted cell if it has too few cells or a misspelled kind.
-- A real note is refused if one of its lines looks like a row. That's likely for a note of several
-  lines to the left of `kind`, since its last line goes on with the rest of the row. Move that
-  column to the end.
+`--help` lists every setting. These commands show the main ones:
 
-A reserve is refused if its ponds and sites together span less than 10 meters in both `x` and `y`,
-since that suggests degrees or kilometers. It's allowed if every row has the very same position.
-Wrong units with a wider span aren't noticed, such as feet, or kilometers for a reserve that's 10 km
-across.
+    tmp/newts examples/fenwick.csv --dig 2         # rank every pair of sites too
+    tmp/newts examples/fenwick.csv --runs 20000    # tell close options apart
+    tmp/newts examples/fenwick.csv --years 50 --birth 0.9 --death 0.7 --migration 0.2 --range 500
 
-It's also refused if two of the options asked for would have the same label in the report, as with a
-site called `(nothing)`, or one called `A + B` beside sites A and B with `--dig 2`.
+`--runs` must be at least 10. Each of `--birth`, `--death` and `--migration` must be 0, or from
+0.0001 to 100. `--dig 2` is refused for more than 1,000 sites, whose half a million pairs already
+take about 400 MB. `--dig 1` has no such limit.
 
 ## The model
 Each newt in a pond that holds `n` newts has these rates, for a year:
@@ -100,17 +84,7 @@ Each newt in a pond that holds `n` newts has these rates, for a year:
 No newt dies on the way, and one that finds the other pond full goes home. A pond on its own settles
 near `capacity × (1 − death / birth)`, until bad luck empties it.
 
-Each of `--birth`, `--death` and `--migration` must be 0, or from 0.0001 to 100. Rare events can
-still be lost inside that limit, because a random choice has only 2^23 steps. One with less than
-about a millionth of the odds is chosen only roughly as often as it should be, and one with less
-than a ten-millionth may never be. That applies to:
-- Deaths and births beside far more moves, whose rates add up over the other ponds. With
-  `--death 0.0001 --migration 100`, one pond next door loses about one death in twenty, which can
-  make a useless site the winner, and thirty ponds next door lose them all.
-- Moves to a pond that's very many ranges away, and births in a huge pond that's nearly full.
-- Anything in a pond with a few newts, while another has millions.
-
-## Droughts
+### Droughts
 Without droughts every year is alike, and a large reserve never loses its newts. The column `dries`
 gives how many times in an average century a pond or a site dries out. Blank or 0 means never, and
 otherwise it must be from 0.01 to 100. In examples/heath.csv, which is invented, every pond dries:
@@ -152,12 +126,11 @@ Clearly the best: Clay Pit
 - `--toll PERCENT` is the chance that each newt in a drying pond dies, independently of the others.
   It's a whole number from 0 to 100. The default of 90 is invented, so use your own.
 - The pond refills at once, with the same capacity, and its survivors carry on as before.
-- Droughts have a clock of their own, so they're never among the rare events that can be lost.
-  Neither they nor the deaths that they cause count as events in the report.
+- Neither droughts nor the deaths that they cause count as events in the report.
 
 If nothing dries, or the toll is 0, the report is the same as without the column.
 
-## Stocking
+### Stocking
 A new pond stays empty until a newt walks there, so a deep site far from the others looks useless.
 `--stock N` carries N newts into each new pond. It's a whole number from 0 to 16,777,216, and 0 by
 default. In examples/spring.csv, the only pond dries, and the site never does but is 2 km away. Its
@@ -193,16 +166,140 @@ the site or the pond.
 
 With `--stock 0`, the report is the same as without the setting.
 
-## How it runs
-Runs use Gillespie's direct method. src/plain.stet does one at a time. src/lanes.stet does 64 side
-by side in vectors, each with its own clock and random stream, and every core does that at once.
-Vectors add up the rates, choose the pond and what happens there, work out its new rate and advance
-the clocks. The few newts that move are then placed one by one, from a table of where each random
-number leads (src/routes.stet). A pond's rate is kept until its count changes (src/ponds.stet).
+### Very rare events can be lost
+A random choice has only 2^23 steps. So even with rates that are allowed, an event with less than
+about a millionth of the odds is chosen only roughly as often as it should be, and one with less
+than a ten-millionth may never be. Droughts have a clock of their own and are never lost, but these
+can be:
+- Deaths and births can be lost beside far more moves, whose rates add up over the other ponds. With
+  `--death 0.0001 --migration 100`, one pond next door loses about one death in twenty, which can
+  make a useless site the winner, and thirty ponds next door lose them all.
+- Moves to a pond that's very many ranges away can be lost, which can hide a useful site. So can
+  births in a huge pond that's nearly full.
+- Anything in a pond with a few newts can be lost while another pond has millions.
 
-Each run also knows when its next drought is due, and skips most of those that would find only empty
-ponds (src/weather.stet). A lane takes a drought in place of a step's event. A pond's survivors are
-drawn as one number, and not a newt at a time (src/toll.stet).
+## Mistakes in the file
+The program refuses a file that it can tell would mislead you, and says why. It can't catch every
+slip.
+
+**Wrong units.** A reserve is refused if its ponds and sites together span less than 10 meters in
+both `x` and `y`, since that suggests degrees or kilometers. It's allowed if every row has the very
+same position. Wrong units with a wider span aren't noticed, such as feet, kilometers for a reserve
+that's 10 km across, or degrees with one stray row at 0, 0.
+
+**Names that clash.** A reserve is refused if two of the options asked for would have the same label
+in the report, as with a site called `(nothing)`, or one called `A + B` beside sites A and B with
+`--dig 2`.
+
+**A heading that's nearly `dries`.** The heading must be in lower case, with at most spaces or tabs
+around it. If none is, a reserve is refused for having that word in any other heading, in capitals
+or not. That catches `Dries`, `dries_per_century`, and `dries` followed by a no-break space or a
+line break. The word doesn't count with a letter beside it, so `sundries` is ignored. But so are
+`DriesPerCentury`, a misspelling and another word such as `droughts`, so look for the report's line
+about droughts. Beside a real `dries` column, a heading such as `Dries (source)` is ignored too.
+
+**Ditto marks.** A lone `"` opens a quoted cell that takes in every line up to the next one. So a
+reserve is refused if a line that starts inside a quoted cell looks like a row: split at every
+comma, it has at least as many cells as the header, with `pond` or `site` under `kind`, spaces
+aside. The message gives the first such line. Other notes of several lines are allowed, and so is a
+ditto mark that's written `""""`, as a spreadsheet saves it. The rule has limits both ways:
+- A row can still be lost inside a quoted cell if it has too few cells or a misspelled kind.
+- A real note is refused if one of its lines looks like a row. That's likely for a note of several
+  lines to the left of `kind`, since its last line goes on with the rest of the row. Move that
+  column to the end.
+
+## What's proved, and what's only tested
+The simulation has two versions: a plain one, and a fast one that makes the reports. Both are proved
+to follow one set of rules for what a run does, for any reserve, settings and seed. In short, newts
+are proved to be counted correctly, while how often things happen, the reading of the file and the
+figures in the report are only tested.
+
+### Proved
+- **Counts.** No pond ever holds a negative number of newts, or more than its capacity. With a death
+  rate of 0 and no droughts, a run ends with no fewer newts than it began with, and with a birth
+  rate of 0, it ends with no more.
+- **Migration.** It never changes the total number of newts, and a moving newt heads for a pond that
+  exists. In the fast version, that's never its own pond, unless there's no other.
+- **Droughts.** A drought adds no newt to any pond, and takes none from a pond that never dries. If
+  it kills a newt in one pond, it also dries every pond that dries as often or more, and a toll of
+  100 leaves none in those. A run may skip droughts that would dry only empty ponds, but in deciding
+  which, it never overlooks a pond that has newts. If nothing dries, or the toll is 0, a run has no
+  droughts.
+- **Stocking.** Each new pond gets just the number of newts asked for, from the pond with the most,
+  or the first of those that tie. The total stays the same, and so does everything else about the
+  ponds, so digging nothing leaves them as they were. An option is found impossible to stock just
+  when a pond would go below empty or above full.
+- **The fast version.** Each run ends exactly as the plain one does, with the same newts in each
+  pond, the same numbers of events and droughts and the same clock, whichever runs are beside it.
+  Every run that's asked for is passed on to be counted, and just once. No stage of an event panics,
+  and nor does a drought, unless it's a run's 2^63rd.
+- **Pairs.** The command never lists the pairs of more than 1,000 sites.
+
+### Where the proofs stop
+- They start after the file and the settings have been read, and end when a run's outcome is passed
+  on to be counted. So they don't cover the figures in the report.
+- A run is proved to use the capacities, newts, `dries` and toll that it's given, but not the right
+  distances, rates or number of years.
+- They don't show that anything happens as often as it should. The rules share the program's random
+  numbers, its formulas for birth and migration, and its draws of when a drought comes, how severe
+  it is and how many newts survive it. A mistake in those could leave the proofs true.
+- They don't show that a run ever finishes, and say nothing about one that doesn't.
+- They're about the source, and not the instructions that it's compiled to.
+
+### Only tested
+- **Chances.** Runs are compared with exact probabilities for small reserves, which are worked out
+  separately, with and without droughts and stocking. Migration is compared with its formula
+  anywhere on the map. The droughts that aren't skipped do come, as often as `dries` says, among
+  millions of newts as among ten, and kill each newt with the toll's chance.
+- **Studies.** Each option is simulated with its own ponds, stocked to the last newt, and its runs
+  and survivors are all counted. Stocking leaves the survival for digging nothing as it was. A seed
+  gives the same report on one core as on several, and the same as the reports on record, including
+  those with no droughts or no stock.
+- **Reports.** The intervals match published figures, every estimate is printed with one, and close
+  options get overlapping ranks. With 10 to 30 runs, two options that each survive half the time get
+  a clear winner in less than 8% of studies. No two rows have the same label, a winner is named by
+  its row's label, and the pond that gives a stock is named. Ranking 100,000 options, or the pairs
+  of 1,000 sites, takes seconds.
+- **Refusals.** Files and settings are read correctly, and bad ones are refused with the reason.
+  That includes all of "Mistakes in the file", a blank name, a stock that's too large and too many
+  sites for pairs, and which of them comes first.
+- **The processor's own instructions.** The built program gives the plain version's runs on Fenwick,
+  the heath, large ponds and hundreds of ponds. `--check` makes that comparison for your own reserve
+  and processor, and stops at a run that's off by one newt, one event or the last bit of its clock.
+
+Three things are checked as the program runs: that every capacity fits in the bytes that the fast
+version gives a count, that an option has at most 2^26 ponds, and that it can be stocked.
+
+## For programmers
+NOTES.md has the rules that a change must keep, and the finer ones that aren't given here. To check
+a change, run `stet prove --thorough`, and then `stet test --thorough --scripts`.
+
+| In src/ | What it does |
+|-|-|
+| main.stet | It reads the settings, and makes the refusals in order. |
+| sheet.stet, reserve_file.stet | They read untidy CSV, and check that it's a valid reserve. |
+| reserve.stet, model.stet | They describe a reserve as the file gives it, and as a run sees it. |
+| study.stet, stocking.stet | They list the options, stock them and share their runs among the cores. |
+| rules.stet, proofs/ | They say what a run does, and hold the lemmas. |
+| plain.stet | It does one run at a time, by Gillespie's direct method. |
+| lanes.stet | It does 64 runs side by side in vectors, and is the fast version. |
+| ponds.stet, routes.stet | They keep the lanes' counts and rates, and look up where a newt moves. |
+| stream.stet | It gives each run its own random numbers. |
+| weather.stet, toll.stet | They draw a run's next drought, and a drying pond's survivors. |
+| estimate.stet, ranking.stet, report.stet | They work out intervals and ranks, and print them. |
+
+A module's tests are beside it. Those of the whole command are in src/main.tests and src/command/,
+by subject, and the scripts in test/ try the built program. Keep rules.stet, plain.stet, exact.tests
+and the tests' own arithmetic apart from the code that they check, so that one slip can't change
+both.
+
+In the lanes, each run has its own clock and random stream. Vectors add up the rates, choose the
+pond and what happens there, work out its new rate and advance the clocks. The few newts that move
+are then placed one by one. A lane takes a drought in place of a step's event, and skips most of
+those that would find only empty ponds. A pond's survivors are drawn as one number.
+
+The prover can't follow a logarithm, so the build works out all 2^23 that a run can take, and the
+proofs use their range. That takes a few seconds, and stet says that `survey` is slow to work out.
 
 slow/studies.sh times these two studies, and one with droughts. The times are for four cores, and
 memory peaks at 2.9 MB.
@@ -215,84 +312,3 @@ memory peaks at 2.9 MB.
 With droughts, a study takes about 1.2 to 1.4 times as long as one with as many events. A pond's
 drying costs about as much as three events, so it's more where small ponds dry very often: 2.4
 times, if all of Fenwick's dry every year.
-
-## What's proved, and what's tested
-The simulation has two versions: a plain one, and the vector one that makes the reports.
-src/rules.stet says what a run does at each event and drought, and both are proved to follow it, for
-any reserve, settings and seed. The lemmas are in src/proofs/.
-
-**Proved,** of both versions:
-- No pond ever holds a negative number of newts, or more than its capacity.
-- Migration never changes the total number of newts, and a moving newt heads for a pond that exists.
-- With a death rate of 0 and no droughts, a run ends with no fewer newts than it began with. With a
-  birth rate of 0, it ends with no more.
-- A drought adds no newt to any pond, so it moves none, and it takes none from a pond that never
-  dries. If it kills a newt in one pond, it also dries every pond that dries as often or more, and a
-  toll of 100 leaves none in those.
-- A run may skip droughts that would dry only empty ponds. In deciding which, it never overlooks a
-  pond that has newts. That the other droughts do come is only tested.
-- If nothing dries, or the toll is 0, a run has no droughts.
-
-**Proved,** of the vector version:
-- Each run ends exactly as the plain one does, with the same newts in each pond, the same numbers of
-  events and droughts and the same clock, whichever runs are beside it.
-- Every run that it's asked for is passed on to be counted, and just once.
-- A moving newt never heads for its own pond, unless there's no other.
-- No stage of an event panics, as it would by looking in a pond that isn't there. Nor does a
-  drought, unless it's a run's 2^63rd.
-
-**Proved,** of stocking an option's ponds (src/stocking.stet):
-- Each new pond starts with just the number of newts asked for. They all come from the pond with the
-  most, or the first of those that tie, and nothing else about any pond changes.
-- Stocking never changes the total, and digging nothing leaves the ponds as they were.
-- An option is found impossible to stock just when a pond would go below empty or above full. That
-  the command then refuses the study, and otherwise gives these ponds to the runs, is only tested.
-
-**Proved,** of the command: it never lists the pairs of more than 1,000 sites. That it then says
-why, and that 1,000 sites still work, is only tested.
-
-**Where the proofs stop:**
-- They start after the file and the settings have been read, and end when a run's outcome is passed
-  on to be counted. So they don't cover the figures in the report.
-- A run is proved to use the capacities, newts, `dries` and toll that it's given, but not the right
-  distances, rates or number of years.
-- They don't show that anything happens as often as it should. The rules share the program's random
-  numbers, its formulas for birth and migration, and its draws of when a drought comes, how severe
-  it is and how many newts survive it. A mistake in those could leave the proofs true.
-- They don't show that a run ever finishes, and say nothing about one that doesn't.
-- The prover can't follow a logarithm, so the build works out all 2^23 that a run can take, and the
-  proofs use their range. That takes a few seconds, and stet says that `survey` is slow to work out.
-- They're about the source, and not the instructions that it's compiled to.
-
-**Only tested:**
-- The processor's own instructions give the plain version's runs. That's tried in the built program,
-  on every run of Fenwick and the heath, and on large ponds and hundreds of ponds. `--check` makes
-  that comparison for your own reserve and processor, and is tested to stop at a run that's off by
-  one newt, one event or the last bit of its clock.
-- Runs follow the rates above. They're compared with the exact probabilities for small reserves,
-  which are worked out separately. Rates of migration are compared with the formula, for ponds
-  anywhere on the map. Very rare events can be lost, as "The model" says.
-- Droughts come as often as `dries` says, among millions of newts as among ten, and kill each newt
-  with the toll's chance. Runs with droughts are compared with exact probabilities too.
-- If nothing dries, or the toll is 0, the reports on record from before droughts are unchanged.
-- Stocked options are compared with exact probabilities, the report names the pond that gives the
-  newts, and the largest stocks are carried to the last newt.
-- Stocking leaves the survival for digging nothing as it was. With no stock, the reports on record
-  from before stocking are unchanged.
-- Each option is simulated with its own ponds, its runs are split into batches with none left out,
-  and its survivors are added up correctly.
-- The intervals match published figures, every estimate is printed with one, and close options get
-  overlapping ranks. Ranking 100,000 options takes seconds at most.
-- With 10 to 30 runs, two options that each survive half the time get a clear winner in less than
-  8% of studies.
-- No two rows have the same label, and a winner is named by its row's label. A name that has only
-  blanks and direction marks is refused.
-- A seed gives the same report on one core as on several, and the same as the reports on record.
-- Files and settings are read correctly, and bad ones are refused. The least span is compared with
-  exact arithmetic, for reserves anywhere on the map.
-- A reserve with the word `dries` in a heading has a `dries` column that's read, or is refused.
-- Every line that looks like a row is read as one or the reserve is refused, with ditto marks in any
-  rows and the columns in any order.
-
-**Checked at run time:** that every capacity fits in the bytes that the vector code gives a count,
-that an option has at most 2^26 ponds, and that it can be stocked.
