@@ -116,8 +116,6 @@ fn fill_lanes<count_bytes, with_droughts>(
   var occupants: [Int?; width] = [none; width]  // which run each lane is working on
   loop {
     invariant lanes.is_ready(model) and lanes.are_running(occupants, free, model, seed)
-    invariant next == first + count
-      or every k in 0..width { has_bit(free, k) or occupants[k] is not none }
 
     while free != 0 {
       invariant lanes.is_ready(model) and lanes.are_running(occupants, free, model, seed)

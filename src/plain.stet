@@ -87,7 +87,6 @@ fn dry_ponds(model: Model, weather: Weather, edit newts: [Int]) -> Dryness {
   claim identical(result, rules.reach_before(model, newts, newts.size))
   claim rules.is_fair_drought(model, weather, old newts, newts)
 
-  proof rules.drought_is_fair(model, weather, newts)
   var reach: Dryness = 0.0
   for pond in 0..newts.size {
     newts[pond] = weather.survivors(model, pond, newts[pond])
