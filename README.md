@@ -279,7 +279,7 @@ a change, run `stet prove --thorough`, and then `stet test --thorough --scripts`
 | main.stet | It reads the settings, and makes the refusals in order. |
 | sheet.stet, reserve_file.stet | They read untidy CSV, and check that it's a valid reserve. |
 | reserve.stet, model.stet | They describe a reserve as the file gives it, and as a run sees it. |
-| study.stet, stocking.stet | They list the options, stock them and share their runs among the cores. |
+| study.stet, stocking.stet | They list and stock the options, and run them on all cores. |
 | rules.stet, proofs/ | They say what a run does, and hold the lemmas. |
 | plain.stet | It does one run at a time, by Gillespie's direct method. |
 | lanes.stet | It does 64 runs side by side in vectors, and is the fast version. |

@@ -17,7 +17,7 @@ test "a newt in any small reserve goes where the plain version sends it" (
   for from in 0..model.patches.size { expect_plain_destinations(model, from, numbers) }
 }
 
-test "a newt goes where the plain version sends it, all across every band, among few ponds or many" {
+test "a newt goes where the plain version sends it, across every band, among few ponds or many" {
   size = each(1, 2, 17, 300)
   ponds = List.filled_by(size, i => pond(F64(i % 7 * 40), F64(i), 5, 1))
   var numbers = List<u32>()
